@@ -1,0 +1,170 @@
+// The values that pipelines work on, which are JSON's.
+import json
+import ./number { Number }
+
+pub type Value =
+  | null
+  | bool(Bool)
+  | number(Number)
+  | text(Text)
+  | list(Frozen<List<Value>>)
+  | record(Record)
+
+pub data Field { name: Text, value: Value }
+
+// Copies of a record share its fields, so handing one to several branches is cheap.
+pub data Record { fields: Frozen<List<Field>> }
+
+pub fn Record.of(take fields: List<Field>) -> Record { Record { fields: Frozen.of(fields) } }
+
+// A field that's missing is null.
+pub fn Record.get(self, name: Str) -> Value {
+  field = @fields.value.first_where(field => field.name == name) else return :null
+  field.value
+}
+
+// A field that's already there keeps its place, and a new one goes last.
+pub fn set_field(edit fields: List<Field>, name: Str, take value: Value) {
+  match fields.find_where(field => field.name == name) {
+    some(at) => fields[at].value = value
+    none => fields.push(Field { name, value })
+  }
+}
+
+pub fn Record.with_field(self, name: Str, take value: Value) -> Record {
+  var fields = copy @fields.value
+  set_field(edit fields, name, value)
+  Record.of(fields)
+}
+
+// Values of different kinds are sorted in this order.
+pub table Kind | noun: Str {
+  null         | "null"
+  bool         | "true or false"
+  number       | "a number"
+  text         | "text"
+  list         | "a list"
+  record       | "a record"
+}
+
+pub fn Value.kind(self) -> Kind {
+  match self {
+    :null => :null
+    :bool(_) => :bool
+    :number(_) => :number
+    :text(_) => :text
+    :list(_) => :list
+    :record(_) => :record
+  }
+}
+
+// Returns a negative number, zero or a positive one, as self sorts before, with or after `other`.
+// The order of a record's fields makes no difference.
+pub fn Value.compare(self, other: Value) -> Int {
+  match (self, other) {
+    (:bool(a), :bool(b)) => order_of(a, b)
+    (:number(a), :number(b)) => a.compare(b)
+    (:text(a), :text(b)) => order_of(a, b)
+    (:list(a), :list(b)) => compare_lists(a.value, b.value)
+    (:record(a), :record(b)) => compare_lists(a.names_and_values(), b.names_and_values())
+    else => Int(@kind()) - Int(other.kind())
+  }
+}
+
+fn order_of<T: Ordered>(a: T, b: T) -> Int {
+  if a < b { -1 } else if a == b { 0 } else { 1 }
+}
+
+fn compare_lists(a: [Value], b: [Value]) -> Int {
+  for at in 0..min(a.size, b.size) {
+    order = a[at].compare(b[at])
+    if order != 0 { return order }
+  }
+
+  a.size - b.size
+}
+
+fn Record.names_and_values(self) -> List<Value> {
+  var parts = List<Value>()
+  for field in @fields_by_name() { parts.extend([:text(field.name), field.value]) }
+  parts
+}
+
+fn Record.fields_by_name(self) -> List<Field> { @fields.value.sorted_by(field => field.name[..]) }
+
+type FieldOrder = as_given | by_name
+
+fn Value.write(self, edit out: Text, order: FieldOrder) {
+  match self {
+    :null => out.add("null")
+    :bool(is_true) => out.add(if is_true { "true" } else { "false" })
+    :number(number) => out.add("{number}")
+    :text(text) => json.quote_into(edit out, text)
+    :list(items) => {
+      out.push('[')
+      for at, item in items.value {
+        if at > 0 { out.push(',') }
+        item.write(edit out, order)
+      }
+
+      out.push(']')
+    }
+    :record(record) => match order {
+      :as_given => write_fields(record.fields.value, edit out, order)
+      :by_name => write_fields(record.fields_by_name(), edit out, order)
+    }
+  }
+}
+
+fn write_fields(fields: [Field], edit out: Text, order: FieldOrder) {
+  out.push('{')
+  for at, field in fields {
+    if at > 0 { out.push(',') }
+    json.quote_into(edit out, field.name)
+    out.push(':')
+    field.value.write(edit out, order)
+  }
+
+  out.push('}')
+}
+
+pub fn Value.json(self) -> Text {
+  var out = ""
+  @write(edit out, :as_given)
+  out
+}
+
+pub fn Record.json(self) -> Text { Value.record(self).json() }
+
+// Two records have the same key just when they compare as equal.
+pub fn Record.key(self) -> Text {
+  var out = ""
+  Value.record(self).write(edit out, :by_name)
+  out
+}
+
+pub data BadRecord { reason: Text }
+
+// Reads one line of JSON Lines.
+pub fn Record.parse(line: [u8]) -> Record {
+  document = json.parse_with(line, json.Options {}) catch e { fail BadRecord { reason: "{e}" } }
+  :record(record) = from_json(document.root())
+    else fail BadRecord { reason: "expected one JSON object on each line" }
+  record
+}
+
+fn from_json(node: json.Node) -> Value {
+  match node.value() {
+    :null => :null
+    :bool(is_true) => :bool(is_true)
+    :number(text) =>
+      :number(Number.parse(text) else fail BadRecord { reason: "a number has too many digits" })
+    :text(text) => :text(text)
+    :list(items) => :list(Frozen.of(items.map(item => from_json(item))))
+    :object(members) => :record(Record.of(members.map(member => Field {
+      name: member.name,
+      value: from_json(member.value),
+    })))
+    :missing | :raw => panic("the whole document was parsed")
+  }
+}

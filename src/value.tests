@@ -1,0 +1,40 @@
+fn value(text: Str) -> Value { Record.parse("\{\"v\":{text}}").get("v") }
+
+test "a record reads back, with its fields in order" {
+  line = `{"z":null,"a":[true,-1.5,{"é\n":"\"x\""}],"id":12345678901234567890}`
+  expect Record.parse(line).json() == line
+  expect Record.parse(` { "n" : 1.50e1 } `).json() == `{"n":15}`
+}
+
+test "a line that isn't one record is refused" {
+  line = each("[1]", "3", "\{", `{"a":1}{"a":2}`, `{"a":1,"a":2}`, `{"a":1e9999}`)
+  expect Record.parse(line) fails BadRecord { .. }
+  expect value("[".repeat(200) + "]".repeat(200)) fails BadRecord { .. }
+}
+
+test "a missing field is null, and a replaced one keeps its place" {
+  record = Record.parse(`{"a":1,"b":2}`)
+  expect record.get("c") == :null
+  expect record.with_field("a", :null).with_field("c", :bool(true)).json()
+    == `{"a":null,"b":2,"c":true}`
+}
+
+test "all values are in one order, and only equal ones share a key" {
+  rising =
+    `null false true -1 2 10 "10" "B" "a" [] [1] [1,0] [2] {} {"a":1} {"a":2} {"b":0}`.words()
+      .map(word => value(word))
+  for i, a in rising {
+    for j, b in rising {
+      expect a.compare(b).sign() == (i - j).sign()
+      keys = [a, b].map(v => Record.of([Field { name: "v", value: v }]).key())
+      expect (keys[0] == keys[1]) == (i == j)
+    }
+  }
+}
+
+test "neither the order of fields nor the spelling of a number matters" {
+  a = Record.parse(`{"x":1.0,"y":[{"p":1,"q":2}]}`)
+  b = Record.parse(`{"y":[{"q":2,"p":1}],"x":1}`)
+  expect Value.record(a).compare(:record(b)) == 0
+  expect a.key() == b.key()
+}
