@@ -1,0 +1,58 @@
+import ./expression_parser
+
+const sample = `{"price":19.99,"count":3,"name":"Émile","tags":["a","b"],"user":{"id":7},"a b":1}`
+
+// Returns the value as JSON, or the reason for the failure.
+fn answer(text: Str) -> Text {
+  var input = expression_parser.scanner(text)
+  expression = expression_parser.parse_expression(edit input)
+  input.expect_end()
+  record = Record.parse(sample)
+  evaluate(expression, record).json() catch e { e.reason }
+}
+
+test "operators" {
+  expect answer("[price * count, 1 - 2 - 3, 7 / 2, -7 % 3]") == "[59.97,-4,3.5,2]"
+  expect answer(`name + "!"`) == `"Émile!"`
+  expect answer("[1 < 2, 2 < 2, 2 <= 2, 3 <= 2, 3 > 2, 2 > 2, 2 >= 2, 1 >= 2]")
+    == "[true,false,true,false,true,false,true,false]"
+  expect answer(`[1 == 1.0, 1 == "1", user != {id: 7}, "a" < "b"]`) == "[true,false,false,true]"
+}
+
+test "fields, items and new records" {
+  expect answer(`[user.id, it["a b"], tags[0], tags[-1], tags[2], tags[-3]]`)
+    == `[7,1,"a","b",null,null]`
+  expect answer("\{id: 0, count, **user, **absent}") == `{"id":7,"count":3}`
+}
+
+test "functions" {
+  expect answer("[len(name), len(tags), lower(name), round(price, 1), coalesce(absent, 0)]")
+    == `[5,2,"émile",20,0]`
+  expect answer(`[split("a--b--", "--"), contains(tags, "b"), contains(name, "x")]`)
+    == `[["a","b",""],true,false]`
+}
+
+test "null is passed along, and only == and != take it as a value" {
+  expect answer(each("absent + 1", "-absent", "absent < 1", "absent.x", "len(absent)")) == "null"
+  expect answer("[absent == null, absent != 1, not absent]") == "[true,true,null]"
+  expect answer("[absent or true, absent or false, absent and false, absent and true]")
+    == "[true,null,false,null]"
+  expect answer("1 if absent else 2") == "2"
+}
+
+test "a part that can't matter isn't worked out" {
+  expect answer("[false and 1 / 0, true or 1 / 0, 1 if true else 1 / 0]") == "[false,true,1]"
+}
+
+test "a value of the wrong kind is a failure" {
+  expect answer("name * count") == "name * count can't be worked out from text and a number"
+  expect answer("name < 1") == "name < 1 can't be worked out from text and a number"
+  expect answer("count.x") == "count.x can't be worked out from a number and text"
+  expect answer("len(count)") == "len(count) can't be worked out from a number"
+  expect answer("count and true") == "count is a number, not true or false"
+  expect answer("\{**tags}") == "tags is a list, not a record"
+  expect answer("1 / (count - 3)") == "1 / (count - 3) divides by zero"
+  expect answer("round(price, -1)") == "round(price, -1) needs a whole number of places, from 0 up"
+  expect answer(`split(name, "")`) == `split(name, "") has an empty separator`
+  expect answer("{"9".repeat(1000)} + 1").ends_with("+ 1 has too many digits")
+}
