@@ -1,0 +1,111 @@
+// Reads a pipeline file.
+import scan { Scanner }
+import ./expression { name_bytes }
+import ./expression_parser { eat_keyword, expect_keyword, next_offset, parse_expression }
+import ./pipeline { Flatten, Output, Pipeline, Step, StreamId, WrittenStep }
+
+// Fused steps nest, so the longest chain has to fit on the stack.
+const max_chain_steps = 1000
+
+// The end of a chain, and how many steps lead to it from the source.
+type Chain { stream: StreamId, length: Int }
+
+type Parser {
+  input: Scanner,
+  lines: scan.LineIndex,
+  chains: Map<Text, Chain> = Map(),
+  steps: List<WrittenStep> = [],
+  outputs: List<Output> = [],
+}
+
+pub fn parse(text: Str) -> Pipeline {
+  var parser = Parser { input: expression_parser.scanner(text), lines: scan.LineIndex.new(text) }
+  expect_keyword(edit parser.input, "source")
+  source = parse_name(edit parser.input)
+  parser.chains[source] = Chain { stream: 0, length: 0 }
+  while parser.input.skip_to_token() is not none { parser.parse_statement() }
+  if parser.outputs.is_empty() { fail parser.input.error("the pipeline has no output") }
+
+  Pipeline { source, steps: parser.steps, outputs: parser.outputs }
+}
+
+fn parse_name(edit input: Scanner) -> Text {
+  start = next_offset(edit input)
+  name = input.eat_word(name_bytes)
+  if not expression.is_plain_name(name) { fail input.error_at(start, "expected a name") }
+  name
+}
+
+// Reads `NAME = CHAIN`, `output NAME = CHAIN` or `output NAME`.
+fn Parser.parse_statement(edit self) {
+  start = next_offset(edit @input)
+  if eat_keyword(edit @input, "source") { fail @input.error_at(start, "a file has one source") }
+  is_output = eat_keyword(edit @input, "output")
+  name_start = next_offset(edit @input)
+  name = parse_name(edit @input)
+  if @input.eat_token("=") {
+    if @chains.has(name) {
+      fail @input.error_at(name_start, "\"{name}\" is already defined")
+    }
+
+    chain = @parse_chain()
+    @chains[name] = chain
+  } else if not is_output {
+    fail @input.error_at(start, "expected \"|\" and a step, or a definition such as {name} = ...")
+  }
+
+  if not is_output { return }
+  if @outputs.any(output => output.name == name) {
+    fail @input.error_at(name_start, "\"{name}\" is already an output")
+  }
+
+  @outputs.push(Output { name, stream: @chain_named(name, name_start).stream })
+}
+
+fn Parser.chain_named(self, name: Str, start: Size) -> Chain {
+  @chains.get(name) else fail @input.error_at(start, "\"{name}\" isn't defined above")
+}
+
+fn Parser.parse_chain(edit self) -> Chain {
+  name_start = next_offset(edit @input)
+  name = parse_name(edit @input)
+  var chain = @chain_named(name, name_start)
+  while @input.eat_token("|") {
+    start = next_offset(edit @input)
+    if chain.length == max_chain_steps {
+      fail @input.error_at(start, "a chain can't have more than {max_chain_steps} steps")
+    }
+
+    step = parse_step(edit @input)
+    @steps.push(WrittenStep { step, input: chain.stream, line: @lines.line_at(start) })
+    chain = Chain { stream: @steps.size, length: chain.length + 1 }
+  }
+
+  chain
+}
+
+fn parse_step(edit input: Scanner) -> Step {
+  start = next_offset(edit input)
+  match input.eat_word(name_bytes) {
+    "filter" => :filter(parse_expression(edit input))
+    "map" => :map(parse_expression(edit input))
+    "flatten" => :flatten(parse_flatten(edit input))
+    "limit" => :limit(parse_count(edit input))
+    "skip" => :skip(parse_count(edit input))
+    else => fail input.error_at(start, "expected filter, map, flatten, limit or skip")
+  }
+}
+
+fn parse_flatten(edit input: Scanner) -> Flatten {
+  items = parse_expression(edit input)
+  if eat_keyword(edit input, "as") { return Flatten { items, name: parse_name(edit input) } }
+  :field(_, name) = items else fail input.error("expected \"as\" and a name for each item")
+  Flatten { items, name }
+}
+
+fn parse_count(edit input: Scanner) -> Size {
+  start = next_offset(edit input)
+  count = input.eat_word(name_bytes).to_int()
+    else fail input.error_at(start, "expected a whole number of records")
+  Size.of(count) else fail input.error_at(start, "this count is too large")
+}

@@ -1,0 +1,51 @@
+fn mistake(text: Str) -> Text {
+  _ = parse(text) catch e { return "{e.line}:{e.column}: {e.message}" }
+  "no mistake"
+}
+
+test "each step reads the one before it, or the name that its chain starts from" {
+  parsed = parse("""
+    source orders  # one on each line
+    paid = orders
+      | filter is_paid
+      | flatten items
+    output first = paid | limit 3
+    output rest = paid | skip 3 | map \{id}
+    output orders
+    """)
+  expect parsed.source == "orders"
+  expect parsed.steps.map(written => "{written.line} {written.input} {written.step.text()}") == [
+    "3 0 filter is_paid",
+    "4 1 flatten items as items",
+    "5 2 limit 3",
+    "6 2 skip 3",
+    "6 4 map \{id}",
+  ]
+  expect parsed.outputs.map(output => "{output.name} {output.stream}")
+    == ["first 3", "rest 5", "orders 0"]
+}
+
+test "a mistake in a definition is explained, with its place" {
+  expect mistake("") == "1:1: expected \"source\""
+  expect mistake("source s") == "1:9: the pipeline has no output"
+  expect mistake("source s\nsource t") == "2:1: a file has one source"
+  expect mistake("source s\na = a") == "2:5: \"a\" isn't defined above"
+  expect mistake("source s\noutput a") == "2:8: \"a\" isn't defined above"
+  expect mistake("source s\ns = s") == "2:1: \"s\" is already defined"
+  expect mistake("source s\noutput s\noutput s") == "3:8: \"s\" is already an output"
+  expect mistake("source s\na = s limit 1")
+    == "2:7: expected \"|\" and a step, or a definition such as limit = ..."
+}
+
+test "a mistake in a step is explained, with its place" {
+  expect mistake("source s\na = s | take 1").starts_with("2:9: expected filter, map")
+  expect mistake("source s\na = s | limit -1") == "2:15: expected a whole number of records"
+  expect mistake("source s\na = s | flatten [1]")
+    == "2:20: expected \"as\" and a name for each item"
+}
+
+test "a chain has up to 1,000 steps, however many names it goes through" {
+  longest = "source s\noutput a = s{" | skip 1".repeat(1000)}"
+  expect parse(longest).steps.size == 1000
+  expect mistake("{longest}\nb = a | skip 1") == "3:9: a chain can't have more than 1000 steps"
+}

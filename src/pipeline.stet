@@ -1,0 +1,27 @@
+// A pipeline as it was written: one source, the steps that lead from it, and the outputs.
+import ./expression { Expression, name_text }
+
+pub type Step = filter(Expression) | map(Expression) | flatten(Flatten) | limit(Size) | skip(Size)
+
+// Each item of the list `items` makes a copy of the record, with the item in the field `name`.
+pub data Flatten { items: Expression, name: Text }
+
+// Stream 0 is the source, and stream n is what the nth step of the file passes on.
+pub type StreamId = Size
+
+pub data WrittenStep { step: Step, input: StreamId, line: Int }
+pub data Output { name: Text, stream: StreamId }
+
+pub data Pipeline { source: Text, steps: List<WrittenStep>, outputs: List<Output> }
+  where every at, written in steps { written.input <= at },
+    every output in outputs { output.stream <= steps.size }
+
+pub fn Step.text(self) -> Text {
+  match self {
+    :filter(condition) => "filter {condition.text()}"
+    :map(result) => "map {result.text()}"
+    :flatten(flatten) => "flatten {flatten.items.text()} as {name_text(flatten.name)}"
+    :limit(count) => "limit {count}"
+    :skip(count) => "skip {count}"
+  }
+}
