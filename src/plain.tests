@@ -1,0 +1,36 @@
+import ./helpers { numbered, records, show }
+import ./parser
+
+fn result_of(steps: Str, input: [Record]) -> Text {
+  pipeline = parser.parse("source s output out = s | {steps}")
+  show(run(pipeline, input)[pipeline.steps.size])
+}
+
+test "filter keeps the records whose condition is true" {
+  expect result_of("filter n > 1", records(`{"n":1} {"n":2} {} {"n":3}`)) == `{"n":2} {"n":3}`
+}
+
+test "map makes a new record" {
+  expect result_of("map \{**it, twice: n * 2}", numbered(1)) == `{"n":1,"twice":2}`
+  expect result_of("map n", numbered(1)) == "! n is a number, not a record"
+}
+
+test "flatten makes a record for each item, and none for null" {
+  input = records(`{"a":[1,2],"b":0} {"a":[]} {} {"a":[3]} {"a":4}`)
+  expect result_of("flatten a", input)
+    == `{"a":1,"b":0} {"a":2,"b":0} {"a":3} ! a is a number, not a list`
+  expect result_of("flatten [n, 0] as m", numbered(1)) == `{"n":1,"m":1} {"n":1,"m":0}`
+}
+
+test "limit and skip count from the start" {
+  expect result_of("skip 1 | limit 2", numbered(5)) == `{"n":2} {"n":3}`
+  expect result_of("limit 9", numbered(1)) == `{"n":1}`
+  expect result_of(each("limit 0", "skip 9"), numbered(5)) == ""
+}
+
+test "a failure keeps the records before it, and can't get past a full limit" {
+  failing = "map \{q: 6 / (3 - n)}"
+  expect result_of("{failing} | limit 3", numbered(5))
+    == `{"q":3} {"q":6} ! 6 / (3 - n) divides by zero`
+  expect result_of("{failing} | limit 2", numbered(5)) == `{"q":3} {"q":6}`
+}
