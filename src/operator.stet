@@ -2,7 +2,8 @@
 // when they hand a step its records.
 import ./evaluate { BadValue, evaluate, holds, wrong_kind }
 import ./expression { Expression }
-import ./pipeline { Flatten, Step }
+import ./pipeline { Flatten, Step, Total }
+import ./totals { Tally }
 import ./value { Record, Value }
 
 // Why a step couldn't go on, and the record that it was given.
@@ -18,6 +19,7 @@ pub type Operator =
   | flatten(Flatten)
   | limit(left: Size)
   | skip(left: Size)
+  | running(List<Total>, Tally)
 
 pub type Effect = nothing | one(Record) | each(Copies) | failed(Fault)
 
@@ -33,6 +35,7 @@ pub fn Operator.new(step: Step) -> Operator {
     :flatten(flatten) => :flatten(flatten)
     :limit(count) => :limit(count)
     :skip(count) => :skip(count)
+    :running(totals) => :running(totals, Tally(totals))
   }
 }
 
@@ -65,6 +68,10 @@ fn Operator.try_accept(edit self, record: Record) -> Effect {
       if left == 0 { return :one(record) }
       left -= 1
       :nothing
+    }
+    :running(totals, tally) => {
+      tally.add(totals, record)
+      :one(tally.added_to(record, totals))
     }
   }
 }

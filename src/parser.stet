@@ -2,7 +2,7 @@
 import scan { Scanner }
 import ./expression { name_bytes }
 import ./expression_parser { eat_keyword, expect_keyword, next_offset, parse_expression }
-import ./pipeline { Flatten, Output, Pipeline, Step, StreamId, WrittenStep }
+import ./pipeline { Aggregate, Flatten, Output, Pipeline, Step, StreamId, Total, WrittenStep }
 
 // Fused steps nest, so the longest chain has to fit on the stack.
 const max_chain_steps = 1000
@@ -92,7 +92,8 @@ fn parse_step(edit input: Scanner) -> Step {
     "flatten" => :flatten(parse_flatten(edit input))
     "limit" => :limit(parse_count(edit input))
     "skip" => :skip(parse_count(edit input))
-    else => fail input.error_at(start, "expected filter, map, flatten, limit or skip")
+    "running" => :running(parse_totals(edit input))
+    else => fail input.error_at(start, "expected filter, map, flatten, limit, skip or running")
   }
 }
 
@@ -108,4 +109,36 @@ fn parse_count(edit input: Scanner) -> Size {
   count = input.eat_word(name_bytes).to_int()
     else fail input.error_at(start, "expected a whole number of records")
   Size.of(count) else fail input.error_at(start, "this count is too large")
+}
+
+fn parse_totals(edit input: Scanner) -> List<Total> {
+  start = next_offset(edit input)
+  input.expect_token("\{")
+  totals = expression_parser.parse_items(edit input, "}", (edit rest) => parse_total(edit rest))
+  check_names_differ(totals.map(total => total.name), input, start)
+  totals
+}
+
+fn parse_total(edit input: Scanner) -> Total {
+  name = expression_parser.eat_label(edit input)
+    else fail input.error("expected a named total, such as spent: sum(price)")
+  start = next_offset(edit input)
+  aggregate = Aggregate.from_name(input.eat_word(name_bytes)) else {
+    names = Aggregate.all.map(known => known.name).join(", ")
+    fail input.error_at(start, "expected one of {names}")
+  }
+
+  input.expect_token("(")
+  if aggregate is :count and input.eat_token(")") { return Total { name, aggregate, of: :current } }
+  of = parse_expression(edit input)
+  input.expect_token(")")
+  Total { name, aggregate, of }
+}
+
+fn check_names_differ(names: [Text], input: Scanner, start: Size) {
+  for at, name in names {
+    if names[..at].has(name) {
+      fail input.error_at(start, "two fields are named \"{name}\"")
+    }
+  }
 }

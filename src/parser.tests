@@ -49,3 +49,12 @@ test "a chain has up to 1,000 steps, however many names it goes through" {
   expect parse(longest).steps.size == 1000
   expect mistake("{longest}\nb = a | skip 1") == "3:9: a chain can't have more than 1000 steps"
 }
+
+test "a mistake in a total is explained, with its place" {
+  expect mistake("source s\na = s | running \{sum(x)}")
+    == "2:18: expected a named total, such as spent: sum(price)"
+  expect mistake("source s\na = s | running \{t: x}")
+    .starts_with("2:21: expected one of count, sum")
+  expect mistake("source s\na = s | running \{t: count(), t: sum(x)}")
+    == "2:17: two fields are named \"t\""
+}

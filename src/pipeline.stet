@@ -1,10 +1,21 @@
 // A pipeline as it was written: one source, the steps that lead from it, and the outputs.
 import ./expression { Expression, name_text }
 
-pub type Step = filter(Expression) | map(Expression) | flatten(Flatten) | limit(Size) | skip(Size)
+pub type Step =
+  | filter(Expression)
+  | map(Expression)
+  | flatten(Flatten)
+  | limit(Size)
+  | skip(Size)
+  | running(List<Total>)
 
 // Each item of the list `items` makes a copy of the record, with the item in the field `name`.
 pub data Flatten { items: Expression, name: Text }
+
+pub type Aggregate = count | sum | avg | min | max
+
+// `count()` is short for `count(it)`.
+pub data Total { name: Text, aggregate: Aggregate, of: Expression }
 
 // Stream 0 is the source, and stream n is what the nth step of the file passes on.
 pub type StreamId = Size
@@ -23,5 +34,13 @@ pub fn Step.text(self) -> Text {
     :flatten(flatten) => "flatten {flatten.items.text()} as {name_text(flatten.name)}"
     :limit(count) => "limit {count}"
     :skip(count) => "skip {count}"
+    :running(totals) => "running {totals_text(totals)}"
   }
+}
+
+fn totals_text(totals: [Total]) -> Text { "\{{totals.map(total => total.text()).join(", ")}}" }
+
+fn Total.text(self) -> Text {
+  argument = if @aggregate is :count and @of is :current { "" } else { @of.text() }
+  "{name_text(@name)}: {@aggregate.name}({argument})"
 }

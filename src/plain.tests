@@ -34,3 +34,11 @@ test "a failure keeps the records before it, and can't get past a full limit" {
     == `{"q":3} {"q":6} ! 6 / (3 - n) divides by zero`
   expect result_of("{failing} | limit 2", numbered(5)) == `{"q":3} {"q":6}`
 }
+
+test "running totals include the current record, and leave out nulls" {
+  totals = "running \{n: count(), k: count(x), s: sum(x), a: avg(x), lo: min(x), hi: max(x)}"
+  expect result_of("{totals} | map \{t: [n, k, s, a, lo, hi]}", records(`{} {"x":4} {} {"x":-1}`))
+    == `{"t":[1,0,0,null,null,null]} {"t":[2,1,4,4,4,4]} {"t":[3,1,4,4,4,4]} {"t":[4,2,3,1.5,-1,4]}`
+  expect result_of("running \{x: sum(x)}", records(`{"x":1} {"x":2} {"x":"3"}`))
+    == `{"x":1} {"x":3} ! x is text, not a number`
+}
