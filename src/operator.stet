@@ -1,5 +1,6 @@
 // What each step does with one record. Both versions of a pipeline use this, and differ only in
 // when they hand a step its records.
+import ./buffers { SortBuffer }
 import ./evaluate { BadValue, evaluate, holds, wrong_kind }
 import ./expression { Expression }
 import ./pipeline { Flatten, Step, Total }
@@ -20,6 +21,7 @@ pub type Operator =
   | limit(left: Size)
   | skip(left: Size)
   | running(List<Total>, Tally)
+  | sort(SortBuffer)
 
 pub type Effect = nothing | one(Record) | each(Copies) | failed(Fault)
 
@@ -36,6 +38,7 @@ pub fn Operator.new(step: Step) -> Operator {
     :limit(count) => :limit(count)
     :skip(count) => :skip(count)
     :running(totals) => :running(totals, Tally(totals))
+    :sort(keys) => :sort(SortBuffer(keys))
   }
 }
 
@@ -73,5 +76,17 @@ fn Operator.try_accept(edit self, record: Record) -> Effect {
       tally.add(totals, record)
       :one(tally.added_to(record, totals))
     }
+    :sort(buffer) => {
+      buffer.add(record)
+      :nothing
+    }
+  }
+}
+
+// The records to pass on once the input has ended without a fault.
+pub fn Operator.release(self) -> List<Record> {
+  match self {
+    :sort(buffer) => buffer.records()
+    :filter(_) | :map(_) | :flatten(_) | :limit(_) | :skip(_) | :running(_, _) => []
   }
 }

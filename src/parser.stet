@@ -2,7 +2,9 @@
 import scan { Scanner }
 import ./expression { name_bytes }
 import ./expression_parser { eat_keyword, expect_keyword, next_offset, parse_expression }
-import ./pipeline { Aggregate, Flatten, Output, Pipeline, Step, StreamId, Total, WrittenStep }
+import ./pipeline {
+  Aggregate, Flatten, Output, Pipeline, SortKey, Step, StreamId, Total, WrittenStep,
+}
 
 // Fused steps nest, so the longest chain has to fit on the stack.
 const max_chain_steps = 1000
@@ -93,7 +95,9 @@ fn parse_step(edit input: Scanner) -> Step {
     "limit" => :limit(parse_count(edit input))
     "skip" => :skip(parse_count(edit input))
     "running" => :running(parse_totals(edit input))
-    else => fail input.error_at(start, "expected filter, map, flatten, limit, skip or running")
+    "sort" => :sort(parse_sort_keys(edit input))
+    else =>
+      fail input.error_at(start, "expected filter, map, flatten, limit, skip, running or sort")
   }
 }
 
@@ -109,6 +113,17 @@ fn parse_count(edit input: Scanner) -> Size {
   count = input.eat_word(name_bytes).to_int()
     else fail input.error_at(start, "expected a whole number of records")
   Size.of(count) else fail input.error_at(start, "this count is too large")
+}
+
+fn parse_sort_keys(edit input: Scanner) -> List<SortKey> {
+  expect_keyword(edit input, "by")
+  var keys = List<SortKey>()
+  loop {
+    value = parse_expression(edit input)
+    is_descending = not eat_keyword(edit input, "asc") and eat_keyword(edit input, "desc")
+    keys.push(SortKey { value, is_descending })
+    if not input.eat_token(",") { return keys }
+  }
 }
 
 fn parse_totals(edit input: Scanner) -> List<Total> {

@@ -8,6 +8,7 @@ pub type Step =
   | limit(Size)
   | skip(Size)
   | running(List<Total>)
+  | sort(List<SortKey>)
 
 // Each item of the list `items` makes a copy of the record, with the item in the field `name`.
 pub data Flatten { items: Expression, name: Text }
@@ -16,6 +17,8 @@ pub type Aggregate = count | sum | avg | min | max
 
 // `count()` is short for `count(it)`.
 pub data Total { name: Text, aggregate: Aggregate, of: Expression }
+
+pub data SortKey { value: Expression, is_descending: Bool }
 
 // Stream 0 is the source, and stream n is what the nth step of the file passes on.
 pub type StreamId = Size
@@ -35,6 +38,7 @@ pub fn Step.text(self) -> Text {
     :limit(count) => "limit {count}"
     :skip(count) => "skip {count}"
     :running(totals) => "running {totals_text(totals)}"
+    :sort(keys) => "sort by {keys.map(key => key.text()).join(", ")}"
   }
 }
 
@@ -43,4 +47,8 @@ fn totals_text(totals: [Total]) -> Text { "\{{totals.map(total => total.text()).
 fn Total.text(self) -> Text {
   argument = if @aggregate is :count and @of is :current { "" } else { @of.text() }
   "{name_text(@name)}: {@aggregate.name}({argument})"
+}
+
+fn SortKey.text(self) -> Text {
+  if @is_descending { "{@value.text()} desc" } else { @value.text() }
 }

@@ -22,5 +22,7 @@ fn apply(step: Step, input: Stream) -> Stream {
     }
   }
 
-  Stream { records, fault: if operator.is_full() { none } else { input.fault } }
+  if operator.is_full() { return Stream { records } }
+  if input.fault is none { records.append(operator.release()) }
+  Stream { records, fault: input.fault }
 }

@@ -42,3 +42,15 @@ test "running totals include the current record, and leave out nulls" {
   expect result_of("running \{x: sum(x)}", records(`{"x":1} {"x":2} {"x":"3"}`))
     == `{"x":1} {"x":3} ! x is text, not a number`
 }
+
+test "sort is stable in both directions, and null is the least value" {
+  input = records(`{"k":1,"n":1} {"k":2,"n":2} {"n":3} {"k":1,"n":4}`)
+  expect result_of("sort by k | map \{n}", input) == `{"n":3} {"n":1} {"n":4} {"n":2}`
+  expect result_of("sort by k desc | map \{n}", input) == `{"n":2} {"n":1} {"n":4} {"n":3}`
+  expect result_of("sort by k asc, n desc | map \{n}", input) == `{"n":3} {"n":4} {"n":1} {"n":2}`
+}
+
+test "a sort passes on nothing if its input was cut short" {
+  expect result_of("filter 1 / (3 - n) > 0 | sort by n | limit 1", numbered(5))
+    == "! 1 / (3 - n) divides by zero"
+}
