@@ -1,7 +1,8 @@
 // The records that a sort or a group holds until its input ends.
 import ./evaluate { evaluate }
-import ./pipeline { SortKey }
-import ./value { Record, Value }
+import ./pipeline { Grouping, SortKey }
+import ./totals { Tally }
+import ./value { Field, Record, Value }
 
 type Row { keys: List<Value>, record: Record }
 
@@ -27,4 +28,37 @@ fn comes_before(a: Row, b: Row, keys: [SortKey]) -> Bool {
   }
 
   false
+}
+
+type Group { key: Record, tally: Tally }
+
+// A group keeps its totals, and not the records that went into them.
+pub type Groups { grouping: Grouping, by_key: Map<Text, Group> }
+
+pub fn Groups.new(grouping: Grouping) -> Groups {
+  var groups = Groups { grouping, by_key: Map() }
+
+  // With no keys there's one group even if no record comes, so that a count of nothing is 0.
+  if grouping.keys.is_empty() {
+    key = Record.of([])
+    groups.by_key[key.key()] = Group { key, tally: Tally(grouping.totals) }
+  }
+
+  groups
+}
+
+pub fn Groups.add(edit self, record: Record) {
+  key = Record.of(@grouping.keys.map(part => Field {
+    name: part.name,
+    value: evaluate(part.value, record),
+  }))
+
+  edit group =
+    @by_key.get_or_insert_by(key.key(), () => Group { key, tally: Tally(@grouping.totals) })
+  group.tally.add(@grouping.totals, record)
+}
+
+// Groups come in the order of their first records.
+pub fn Groups.records(self) -> List<Record> {
+  @by_key.map((_, group) => group.tally.added_to(group.key, @grouping.totals))
 }

@@ -175,13 +175,20 @@ fn parse_text(edit input: Scanner) -> Text {
 
 fn parse_member(edit input: Scanner) -> Member {
   if input.eat_token("**") { return :spread(parse_at(edit input, :choice)) }
+  :named(parse_named(edit input))
+}
+
+// A field that isn't given a name keeps its own.
+pub fn parse_named(edit input: Scanner) -> Named {
   if eat_label(edit input) is some(name) {
-    return :named(Named { name, value: parse_at(edit input, :choice) })
+    return Named { name, value: parse_expression(edit input) }
   }
 
   start = next_offset(edit input)
-  value = parse_at(edit input, :choice)
-  :named(Named { name: implied_name(value, input, start), value })
+  value = parse_expression(edit input)
+  :field(_, name) =
+    value else fail input.error_at(start, "this needs a name, as in total: {value.text()}")
+  Named { name, value }
 }
 
 // Reads `name:` or `"name":`, if that's next.
@@ -197,12 +204,5 @@ pub fn eat_label(edit input: Scanner) -> Text? {
 
   if not ahead.eat_token(":") { return none }
   input = ahead
-  name
-}
-
-// A field that isn't given a name keeps its own.
-pub fn implied_name(value: Expression, input: Scanner, start: Size) -> Text {
-  :field(_, name) =
-    value else fail input.error_at(start, "this needs a name, as in total: {value.text()}")
   name
 }

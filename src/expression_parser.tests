@@ -49,4 +49,5 @@ test "a mistake is explained, with its place" {
 test "an expression that could overflow the stack is refused" {
   text = each("(".repeat(500), "-".repeat(500), "a" + "+a".repeat(1100), "a" + ".a".repeat(1100))
   expect mistake(text) == "1: this expression is nested too deeply"
+  expect mistake("\{a:".repeat(500)).ends_with(": this expression is nested too deeply")
 }

@@ -1,6 +1,6 @@
 // What each step does with one record. Both versions of a pipeline use this, and differ only in
 // when they hand a step its records.
-import ./buffers { SortBuffer }
+import ./buffers { Groups, SortBuffer }
 import ./evaluate { BadValue, evaluate, holds, wrong_kind }
 import ./expression { Expression }
 import ./pipeline { Flatten, Step, Total }
@@ -22,6 +22,7 @@ pub type Operator =
   | skip(left: Size)
   | running(List<Total>, Tally)
   | sort(SortBuffer)
+  | group(Groups)
 
 pub type Effect = nothing | one(Record) | each(Copies) | failed(Fault)
 
@@ -39,6 +40,7 @@ pub fn Operator.new(step: Step) -> Operator {
     :skip(count) => :skip(count)
     :running(totals) => :running(totals, Tally(totals))
     :sort(keys) => :sort(SortBuffer(keys))
+    :group(grouping) => :group(Groups(grouping))
   }
 }
 
@@ -80,6 +82,10 @@ fn Operator.try_accept(edit self, record: Record) -> Effect {
       buffer.add(record)
       :nothing
     }
+    :group(groups) => {
+      groups.add(record)
+      :nothing
+    }
   }
 }
 
@@ -87,6 +93,7 @@ fn Operator.try_accept(edit self, record: Record) -> Effect {
 pub fn Operator.release(self) -> List<Record> {
   match self {
     :sort(buffer) => buffer.records()
+    :group(groups) => groups.records()
     :filter(_) | :map(_) | :flatten(_) | :limit(_) | :skip(_) | :running(_, _) => []
   }
 }

@@ -1,9 +1,9 @@
 // Reads a pipeline file.
 import scan { Scanner }
-import ./expression { name_bytes }
+import ./expression { Named, name_bytes }
 import ./expression_parser { eat_keyword, expect_keyword, next_offset, parse_expression }
 import ./pipeline {
-  Aggregate, Flatten, Output, Pipeline, SortKey, Step, StreamId, Total, WrittenStep,
+  Aggregate, Flatten, Grouping, Output, Pipeline, SortKey, Step, StreamId, Total, WrittenStep,
 }
 
 // Fused steps nest, so the longest chain has to fit on the stack.
@@ -94,10 +94,13 @@ fn parse_step(edit input: Scanner) -> Step {
     "flatten" => :flatten(parse_flatten(edit input))
     "limit" => :limit(parse_count(edit input))
     "skip" => :skip(parse_count(edit input))
-    "running" => :running(parse_totals(edit input))
+    "running" => :running(parse_running(edit input))
     "sort" => :sort(parse_sort_keys(edit input))
-    else =>
-      fail input.error_at(start, "expected filter, map, flatten, limit, skip, running or sort")
+    "group" => :group(parse_grouping(edit input))
+    else => fail input.error_at(
+      start,
+      "expected filter, map, flatten, limit, skip, running, sort or group",
+    )
   }
 }
 
@@ -126,12 +129,36 @@ fn parse_sort_keys(edit input: Scanner) -> List<SortKey> {
   }
 }
 
-fn parse_totals(edit input: Scanner) -> List<Total> {
+fn parse_running(edit input: Scanner) -> List<Total> {
   start = next_offset(edit input)
-  input.expect_token("\{")
-  totals = expression_parser.parse_items(edit input, "}", (edit rest) => parse_total(edit rest))
+  totals = parse_totals(edit input)
   check_names_differ(totals.map(total => total.name), input, start)
+  if totals.any(total => total.aggregate is :collect) {
+    fail input.error_at(start, "collect holds a list, so only a group can use it")
+  }
+
   totals
+}
+
+// Reads `by KEYS`, `{TOTALS}` or both.
+fn parse_grouping(edit input: Scanner) -> Grouping {
+  start = next_offset(edit input)
+  var keys = List<Named>()
+  if eat_keyword(edit input, "by") {
+    keys.push(expression_parser.parse_named(edit input))
+    while input.eat_token(",") { keys.push(expression_parser.parse_named(edit input)) }
+  }
+
+  has_totals = input.skip_to_token() == '{'
+  if keys.is_empty() and not has_totals { fail input.error("expected \"by\" or \"\{\"") }
+  totals = if has_totals { parse_totals(edit input) } else { List<Total>() }
+  check_names_differ(keys.map(key => key.name) + totals.map(total => total.name), input, start)
+  Grouping { keys, totals }
+}
+
+fn parse_totals(edit input: Scanner) -> List<Total> {
+  input.expect_token("\{")
+  expression_parser.parse_items(edit input, "}", (edit rest) => parse_total(edit rest))
 }
 
 fn parse_total(edit input: Scanner) -> Total {

@@ -58,3 +58,21 @@ test "a mistake in a total is explained, with its place" {
   expect mistake("source s\na = s | running \{t: count(), t: sum(x)}")
     == "2:17: two fields are named \"t\""
 }
+
+test "a mistake in a group is explained, with its place" {
+  expect mistake("source s\na = s | group x") == "2:15: expected \"by\" or \"\{\""
+  expect mistake("source s\na = s | group by x \{x: count()}") == "2:15: two fields are named \"x\""
+  expect mistake("source s\na = s | running \{all: collect(x)}")
+    == "2:17: collect holds a list, so only a group can use it"
+}
+
+test "a step is printed as it was written" {
+  step = each(
+    "running \{n: count(), known: count(x)}",
+    "sort by a desc, b + 1",
+    "group by a, day: lower(b) \{all: collect(it)}",
+    "group by a",
+    "group \{\"in all\": sum(x)}",
+  )
+  expect parse("source s output a = s | {step}").steps[0].step.text() == step
+}

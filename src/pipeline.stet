@@ -1,5 +1,5 @@
 // A pipeline as it was written: one source, the steps that lead from it, and the outputs.
-import ./expression { Expression, name_text }
+import ./expression { Expression, Named, name_text }
 
 pub type Step =
   | filter(Expression)
@@ -9,16 +9,19 @@ pub type Step =
   | skip(Size)
   | running(List<Total>)
   | sort(List<SortKey>)
+  | group(Grouping)
 
 // Each item of the list `items` makes a copy of the record, with the item in the field `name`.
 pub data Flatten { items: Expression, name: Text }
 
-pub type Aggregate = count | sum | avg | min | max
+pub type Aggregate = count | sum | avg | min | max | collect
 
 // `count()` is short for `count(it)`.
 pub data Total { name: Text, aggregate: Aggregate, of: Expression }
 
 pub data SortKey { value: Expression, is_descending: Bool }
+
+pub data Grouping { keys: List<Named>, totals: List<Total> }
 
 // Stream 0 is the source, and stream n is what the nth step of the file passes on.
 pub type StreamId = Size
@@ -39,6 +42,7 @@ pub fn Step.text(self) -> Text {
     :skip(count) => "skip {count}"
     :running(totals) => "running {totals_text(totals)}"
     :sort(keys) => "sort by {keys.map(key => key.text()).join(", ")}"
+    :group(grouping) => grouping.text()
   }
 }
 
@@ -51,4 +55,14 @@ fn Total.text(self) -> Text {
 
 fn SortKey.text(self) -> Text {
   if @is_descending { "{@value.text()} desc" } else { @value.text() }
+}
+
+fn Grouping.text(self) -> Text {
+  var text = "group"
+  if not @keys.is_empty() {
+    text.add(" by {@keys.map(key => key.text(:pipeline)).join(", ")}")
+  }
+
+  if @keys.is_empty() or not @totals.is_empty() { text.add(" {totals_text(@totals)}") }
+  text
 }

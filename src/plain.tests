@@ -54,3 +54,17 @@ test "a sort passes on nothing if its input was cut short" {
   expect result_of("filter 1 / (3 - n) > 0 | sort by n | limit 1", numbered(5))
     == "! 1 / (3 - n) divides by zero"
 }
+
+test "groups come in the order of their first records" {
+  input = records(`{"k":"b","n":1} {"k":"a","n":2} {"n":3} {"k":"b","n":4} {"k":null}`)
+  expect result_of("group by k \{c: count(), all: collect(n)}", input)
+    == `{"k":"b","c":2,"all":[1,4]} {"k":"a","c":1,"all":[2]} {"k":null,"c":2,"all":[3]}`
+  expect result_of("group by odd: n % 2 == 1, big: n > 2", numbered(6))
+    == `{"odd":true,"big":false} {"odd":false,"big":false} {"odd":true,"big":true} {"odd":false,"big":true}`
+}
+
+test "a group with no keys always makes one record" {
+  expect result_of("group \{c: count(), s: sum(n)}", numbered(3)) == `{"c":3,"s":6}`
+  expect result_of("limit 0 | group \{c: count()}", numbered(3)) == `{"c":0}`
+  expect result_of("group by n \{c: count()}", []) == ""
+}

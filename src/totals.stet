@@ -5,7 +5,13 @@ import ./number { Number }
 import ./pipeline { Aggregate, Total }
 import ./value { Record, Value, set_field }
 
-type Accumulator = count(Int) | sum(Number) | avg(sum: Number, count: Int) | min(Value) | max(Value)
+type Accumulator =
+  | count(Int)
+  | sum(Number)
+  | avg(sum: Number, count: Int)
+  | min(Value)
+  | max(Value)
+  | collect(List<Value>)
 
 // One accumulator for each of a step's totals, in the same order.
 pub type Tally { accumulators: List<Accumulator> }
@@ -39,6 +45,7 @@ fn Accumulator.new(aggregate: Aggregate) -> Accumulator {
     :avg => :avg(Number.from_int(0), 0)
     :min => :min(:null)
     :max => :max(:null)
+    :collect => :collect([])
   }
 }
 
@@ -52,6 +59,7 @@ fn Accumulator.add(edit self, value: Value, origin: Expression) {
     }
     :min(least) => if least is :null or value.compare(least) < 0 { least = value }
     :max(most) => if most is :null or value.compare(most) > 0 { most = value }
+    :collect(values) => values.push(value)
   }
 }
 
@@ -66,5 +74,6 @@ fn Accumulator.value(self) -> Value {
     :sum(sum) => :number(sum)
     :avg(sum, count) => :number(sum.divided_by(Number.from_int(count)) else return :null)
     :min(value) | :max(value) => value
+    :collect(values) => :list(Frozen.of(values))
   }
 }
