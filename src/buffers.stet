@@ -14,6 +14,8 @@ pub fn SortBuffer.add(edit self, record: Record) {
   @rows.push(Row { keys: @keys.map(key => evaluate(key.value, record)), record })
 }
 
+pub fn SortBuffer.count(self) -> Size { @rows.size }
+
 // Records that tie stay in the order that they came, even when the sort is descending.
 pub fn SortBuffer.records(self) -> List<Record> {
   var order = List.filled_by(@rows.size, at => at)
@@ -57,6 +59,8 @@ pub fn Groups.add(edit self, record: Record) {
     @by_key.get_or_insert_by(key.key(), () => Group { key, tally: Tally(@grouping.totals) })
   group.tally.add(@grouping.totals, record)
 }
+
+pub fn Groups.count(self) -> Size { @by_key.size }
 
 // Groups come in the order of their first records.
 pub fn Groups.records(self) -> List<Record> {

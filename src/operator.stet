@@ -97,3 +97,12 @@ pub fn Operator.release(self) -> List<Record> {
     :filter(_) | :map(_) | :flatten(_) | :limit(_) | :skip(_) | :running(_, _) => []
   }
 }
+
+// How many records or groups the step is holding.
+pub fn Operator.held_count(self) -> Size {
+  match self {
+    :sort(buffer) => buffer.count()
+    :group(groups) => groups.count()
+    :filter(_) | :map(_) | :flatten(_) | :limit(_) | :skip(_) | :running(_, _) => 0
+  }
+}

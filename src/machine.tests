@@ -1,0 +1,84 @@
+import ./helpers { numbered, records, show }
+import ./parser
+import ./plain
+
+fn run_text(statements: Str, input: [Record]) -> Run {
+  run(parser.parse("source s {statements}"), input)
+}
+
+fn given(run: Run, id: StreamId) -> Int { run.usage[id].given }
+
+test "a limit stops its own branch, and not the one beside it" {
+  done = run_text("a = s | map \{n}  output few = a | limit 1  output all = a", numbered(3))
+  expect done.outputs.map(output => output.records.size) == [1, 3]
+  expect [given(done, 1), given(done, 2)] == [3, 1]
+}
+
+test "the source is read only until every limit is full" {
+  done = run_text("output a = s | limit 2  output b = s | filter n > 3 | limit 1", numbered(9))
+  expect done.records_read == 4
+  expect run_text("output a = s | sort by n | limit 0", numbered(9)).records_read == 0
+}
+
+test "a limit stops a flatten partway, and the loop over a buffer" {
+  flat = run_text("output a = s | flatten [1, 2, 3] as i | map \{i} | limit 4", numbered(9))
+  expect [flat.records_read, given(flat, 2)] == [2, 4]
+  top = run_text("output a = s | sort by n desc | map \{n} | limit 2", numbered(9))
+  expect [top.usage[1].held, given(top, 2)] == [9, 2]
+}
+
+test "a failure ends only the outputs below it that weren't full" {
+  done = run_text(
+    "a = s | filter 1 / (3 - n) > 0  output few = a | limit 2  output more = a | limit 3  output s",
+    numbered(4),
+  )
+  expect done.outputs.map(output => show(output)) == [
+    `{"n":1} {"n":2}`,
+    `{"n":1} {"n":2} ! 1 / (3 - n) divides by zero`,
+    `{"n":1} {"n":2} {"n":3} {"n":4}`,
+  ]
+}
+
+// There are few choices, so that chains often begin alike and keys often tie.
+table SampleStep | text: Str {
+  keep_odd       | "filter n % 2 == 1"
+  fail_on_two    | "filter 1 / (n - 2) != 0"
+  shift          | `map {n: (n + 1) % 4}`
+  repeat         | "flatten [n, 3] as n"
+  nothing        | "flatten [] as n"
+  limit_zero     | "limit 0"
+  limit_one      | "limit 1"
+  limit_three    | "limit 3"
+  skip_one       | "skip 1"
+  running        | `running {total: sum(n)}`
+  sort           | "sort by n desc"
+  group          | `group by n {all: collect(it)}`
+  count          | `group {n: count()}`
+}
+
+data Definition { input: u8, steps: List<SampleStep>, is_output: Bool }
+
+fn pipeline_of(definitions: [Definition]) -> Pipeline {
+  var text = "source s0"
+  for at, definition in definitions {
+    text.add("\ns{at + 1} = s{Int(definition.input) % (at + 1)}")
+    for step in definition.steps.first_items(4) { text.add(" | {step.text}") }
+    if definition.is_output { text.add("\noutput s{at + 1}") }
+  }
+
+  parser.parse("{text}\noutput last = s{definitions.size}")
+}
+
+test "both versions agree, and no fused step is given more records" (
+  definitions: List<Definition>,
+  numbers: List<u8>,
+) {
+  pipeline = pipeline_of(definitions.first_items(6))
+  input = records(numbers.first_items(12).map(n => "\{\"n\":{n % 5}}").join(" "))
+  streams = plain.run(pipeline, input)
+  done = run(pipeline, input)
+  expect done.outputs == pipeline.outputs.map(output => streams[output.stream])
+  for id, usage in done.usage {
+    expect usage.given <= streams[pipeline.steps[id - 1].input].records.size
+  }
+}
