@@ -31,9 +31,13 @@ fn add_branch(edit body: List<Node>, route: [Link], output: Size) {
 
 // Whether a record could make any difference here, which it can't if a `limit 0` blocks each way
 // on.
+pub fn Stage.needs_records(self) -> Bool {
+  @step is not :limit(0) and @body.any(node => node.needs_records())
+}
+
 pub fn Node.needs_records(self) -> Bool {
   match self {
     :output(_) => true
-    :stage(stage) => stage.step is not :limit(0) and stage.body.any(node => node.needs_records())
+    :stage(stage) => stage.needs_records()
   }
 }

@@ -2,6 +2,8 @@
 import cli
 import io
 import scan
+import ./fuse
+import ./listing
 import ./machine { Machine }
 import ./operator { Stream }
 import ./parser
@@ -11,6 +13,7 @@ import ./value { Record }
 // Fuses the steps of a pipeline into a few loops. Records are JSON Lines, and come from standard
 // input if no file is named.
 type Command =
+  | compile(pipeline: cli.File)                              // print the loop program
   | run(pipeline: cli.File, records: cli.File?, RunOptions)  // print the fused program's records
 
 data RunOptions {
@@ -40,6 +43,7 @@ fn main() -> u8 {
 
 fn execute(command: Command) -> u8 {
   match command {
+    :compile(file) => compile(read_pipeline(file))
     :run(file, records, options) => {
       pipeline = read_pipeline(file)
       run(
@@ -85,6 +89,11 @@ fn RecordReader.next(edit self) -> Record? {
   }
 
   none
+}
+
+fn compile(pipeline: Pipeline) -> u8 {
+  io.with_stdout(add => add(listing.loop_program(pipeline, fuse.fuse(pipeline))))
+  0
 }
 
 fn run(pipeline: Pipeline, file: cli.File?) -> u8 {
