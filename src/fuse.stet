@@ -29,6 +29,20 @@ fn add_branch(edit body: List<Node>, route: [Link], output: Size) {
   body.push(:stage(Stage { step: link.step, id: link.id, body: inner }))
 }
 
+// Returns the stage that does the work of a route's last step, or none if no output needs it.
+pub fn stage_at(body: [Node], route: [Link]) -> read Stage? {
+  from body
+
+  link = try route.first()
+  for node in body {
+    if node is :stage(stage) and stage.step == link.step {
+      return if route.size == 1 { stage } else { stage_at(stage.body, route[1..]) }
+    }
+  }
+
+  none
+}
+
 // Whether a record could make any difference here, which it can't if a `limit 0` blocks each way
 // on.
 pub fn Stage.needs_records(self) -> Bool {

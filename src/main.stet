@@ -2,6 +2,7 @@
 import cli
 import io
 import scan
+import ./explain
 import ./fuse
 import ./listing
 import ./machine { Machine }
@@ -13,7 +14,7 @@ import ./value { Record }
 // Fuses the steps of a pipeline into a few loops. Records are JSON Lines, and come from standard
 // input if no file is named.
 type Command =
-  | compile(pipeline: cli.File)                              // print the loop program
+  | compile(pipeline: cli.File)  // print the loop program, and explain its buffers
   | run(pipeline: cli.File, records: cli.File?, RunOptions)  // print the fused program's records
 
 data RunOptions {
@@ -92,7 +93,13 @@ fn RecordReader.next(edit self) -> Record? {
 }
 
 fn compile(pipeline: Pipeline) -> u8 {
-  io.with_stdout(add => add(listing.loop_program(pipeline, fuse.fuse(pipeline))))
+  body = fuse.fuse(pipeline)
+  io.with_stdout(add => {
+    add(listing.loop_program(pipeline, body))
+    add("\n")
+    add(explain.explanation(pipeline, body))
+  })
+
   0
 }
 

@@ -3,6 +3,7 @@ import server/scenarios { CommandResult, run_command }
 
 const shop: [u8] = embed "../examples/shop.pipe"
 const orders: [u8] = embed "../examples/orders.jsonl"
+const shop_compiled: [u8] = embed "../test/shop_compiled.txt"
 
 fn with_tool(scene: fn()) {
   scenarios.run(main, autostart: false, () => {
@@ -75,5 +76,11 @@ test "input that can't be used is refused, with its place" with scenarios {
     expect run_command("run shop.pipe x") == refused("fuse: x: no such file or folder")
     expect run_command("run shop.pipe", input: "\{}\n\n[]\n")
       == refused("standard input:3: expected one JSON object on each line")
+  })
+}
+
+test "compile prints the loops, and then explains them" with scenarios {
+  with_tool(() => {
+    expect run_command("compile shop.pipe") == CommandResult { stdout: shop_compiled.utf8_lossy() }
   })
 }
