@@ -2,6 +2,7 @@
 import cli
 import io
 import scan
+import ./compare { Comparison }
 import ./explain
 import ./fuse
 import ./listing
@@ -9,12 +10,15 @@ import ./machine { Machine }
 import ./operator { Stream }
 import ./parser
 import ./pipeline { Output, Pipeline }
+import ./plain
 import ./value { Record }
 
 // Fuses the steps of a pipeline into a few loops. Records are JSON Lines, and come from standard
 // input if no file is named.
 type Command =
   | compile(pipeline: cli.File)  // print the loop program, and explain its buffers
+  // run the plain and fused versions side by side
+  | compare(pipeline: cli.File, records: cli.File?)
   | run(pipeline: cli.File, records: cli.File?, RunOptions)  // print the fused program's records
 
 data RunOptions {
@@ -26,6 +30,7 @@ RunOptions is cli.Cli { output as "-o --output NAME" }
 
 const step_failed: u8 = 1
 const bad_input: u8 = 2
+const versions_differ: u8 = 3
 
 // A mistake in what the user gave, which ends the command.
 data Refusal { message: Text }
@@ -45,6 +50,7 @@ fn main() -> u8 {
 fn execute(command: Command) -> u8 {
   match command {
     :compile(file) => compile(read_pipeline(file))
+    :compare(file, records) => compare_versions(read_pipeline(file), records)
     :run(file, records, options) => {
       pipeline = read_pipeline(file)
       run(
@@ -101,6 +107,17 @@ fn compile(pipeline: Pipeline) -> u8 {
   })
 
   0
+}
+
+fn compare_versions(pipeline: Pipeline, file: cli.File?) -> u8 {
+  var source = RecordReader(file), records = List<Record>()
+  while source.next() is some(record) { records.push(record) }
+
+  streams = plain.run(pipeline, records)
+  fused = machine.run(pipeline, records)
+  comparison = Comparison { pipeline, plain: streams, fused }
+  io.with_stdout(add => add(comparison.report()))
+  if comparison.agrees() { report_faults(pipeline.outputs, fused.outputs) } else { versions_differ }
 }
 
 fn run(pipeline: Pipeline, file: cli.File?) -> u8 {

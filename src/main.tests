@@ -4,6 +4,7 @@ import server/scenarios { CommandResult, run_command }
 const shop: [u8] = embed "../examples/shop.pipe"
 const orders: [u8] = embed "../examples/orders.jsonl"
 const shop_compiled: [u8] = embed "../test/shop_compiled.txt"
+const shop_compared: [u8] = embed "../test/shop_compared.txt"
 
 fn with_tool(scene: fn()) {
   scenarios.run(main, autostart: false, () => {
@@ -82,5 +83,21 @@ test "input that can't be used is refused, with its place" with scenarios {
 test "compile prints the loops, and then explains them" with scenarios {
   with_tool(() => {
     expect run_command("compile shop.pipe") == CommandResult { stdout: shop_compiled.utf8_lossy() }
+  })
+}
+
+test "compare counts the work of both versions" with scenarios {
+  with_tool(() => {
+    expect run_command("compare shop.pipe orders.jsonl")
+      == CommandResult { stdout: shop_compared.utf8_lossy() }
+  })
+}
+
+test "compare reports a failure that both versions share" with scenarios {
+  with_tool(() => {
+    done = run_command("compare ratio.pipe", input: `{"n":0}`)
+    expect done.exit_code == 1
+    expect done.stdout.contains("ratio       0      0  same, but cut short by a failure\n")
+    expect done.stderr.starts_with("fuse: ratio stopped after 0 records: 1 / n divides by zero\n")
   })
 }
