@@ -19,8 +19,7 @@ pub fn Comparison.report(self) -> Text {
   }
 
   source_size = @plain[0].records.size
-  reading =
-    "The fused version read {@fused.records_read} of {source_size.with_noun("record", "records")}."
+  reading = "The fused version read {@fused.records_read.with_commas()} of {source_size.with_noun("record", "records")}."
   "{@work_table()}\n{@output_table()}\n{reading}\n{verdict}\n"
 }
 

@@ -9,8 +9,11 @@ import ./pipeline {
 // Fused steps nest, so the longest chain has to fit on the stack.
 const max_chain_steps = 1000
 
-// The end of a chain, and how many steps lead to it from the source.
-type Chain { stream: StreamId, length: Int }
+// So does the deepest value, and each step can wrap a value as deeply as its expressions nest.
+const max_chain_height = 10_000
+
+// The end of a chain, how many steps lead to it from the source, and the sum of their heights.
+type Chain { stream: StreamId, length: Int = 0, height: Int = 0 }
 
 type Parser {
   input: Scanner,
@@ -24,7 +27,7 @@ pub fn parse(text: Str) -> Pipeline {
   var parser = Parser { input: expression_parser.scanner(text), lines: scan.LineIndex.new(text) }
   expect_keyword(edit parser.input, "source")
   source = parse_name(edit parser.input)
-  parser.chains[source] = Chain { stream: 0, length: 0 }
+  parser.chains[source] = Chain { stream: 0 }
   while parser.input.skip_to_token() is not none { parser.parse_statement() }
   if parser.outputs.is_empty() { fail parser.input.error("the pipeline has no output") }
 
@@ -80,7 +83,15 @@ fn Parser.parse_chain(edit self) -> Chain {
 
     step = parse_step(edit @input)
     @steps.push(WrittenStep { step, input: chain.stream, line: @lines.line_at(start) })
-    chain = Chain { stream: @steps.size, length: chain.length + 1 }
+    chain = Chain {
+      stream: @steps.size,
+      length: chain.length + 1,
+      height: chain.height + step.height(),
+    }
+
+    if chain.height > max_chain_height {
+      fail @input.error_at(start, "together, this chain's expressions are nested too deeply")
+    }
   }
 
   chain

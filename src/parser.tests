@@ -76,3 +76,10 @@ test "a step is printed as it was written" {
   )
   expect parse("source s output a = s | {step}").steps[0].step.text() == step
 }
+
+test "a chain is refused if its values could nest too deeply for the stack" {
+  wrap = "\n| map \{a: {"[".repeat(190)} it {"]".repeat(190)}}"
+  expect mistake("source s output a = s{wrap.repeat(52)}") == "no mistake"
+  expect mistake("source s output a = s{wrap.repeat(999)}")
+    == "54:3: together, this chain's expressions are nested too deeply"
+}

@@ -46,6 +46,20 @@ pub fn Pipeline.route_to(self, stream: StreamId) -> List<Link> {
   route
 }
 
+// The height of the tallest expression whose value goes into the step's records.
+pub fn Step.height(self) -> Int {
+  heights: List<Int> = match self {
+    :map(result) => [result.height()]
+    :flatten(flatten) => [flatten.items.height()]
+    :running(totals) => totals.map(total => total.of.height())
+    :group(grouping) =>
+      grouping.keys.map(key => key.value.height()) + grouping.totals.map(total => total.of.height())
+    :filter(_) | :limit(_) | :skip(_) | :sort(_) => []
+  }
+
+  heights.max() else 0
+}
+
 pub fn Step.text(self) -> Text {
   match self {
     :filter(condition) => "filter {condition.text()}"

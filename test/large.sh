@@ -1,0 +1,39 @@
+#!/bin/sh
+# Runs the built program, $PROGRAM, on many records and on the largest pipelines that it accepts.
+set -eu
+
+repeated() { yes -- "$2" | head -n "$1" | tr -d '\n'; }
+
+# Runs every command on the pipeline in large.pipe. Compare fails unless the versions agree.
+try_all() {
+  "$PROGRAM" compile large.pipe > compiled
+  "$PROGRAM" compare large.pipe "$1" > compared
+  "$PROGRAM" run large.pipe "$1" > out
+}
+
+seq 500000 | sed 's/.*/{"n":&}/' > many
+cat > large.pipe <<'END'
+source s
+output top = s | flatten [n, 1] as m | group by k: n % 1000 {t: sum(m)} | sort by t desc | limit 1
+END
+try_all many
+echo '{"k":0,"t":125250500}' | diff - out
+
+# The longest chain, with the tallest expression at its end.
+head -n 3 many > few
+for step in 'flatten [n] as n' 'limit 5' 'sort by n'; do
+  echo "source s output a = s $(repeated 999 "| $step ") | map {n: n $(repeated 998 '+ 1')}" > large.pipe
+  try_all few
+  printf '%s\n' '{"n":999}' '{"n":1000}' '{"n":1001}' | diff - out
+done
+
+# The deepest values, at the end of the longest chain.
+wrap="| map $(repeated 9 '{a:') it $(repeated 9 '}')"
+for step in 'sort by it' 'group by k: it' 'filter it == it'; do
+  echo "source s output a = s $(repeated 999 "$wrap") | $step" > large.pipe
+  try_all few
+done
+
+{ echo 'source s'; seq 2000 | sed 's/.*/output a& = s | filter n > 1 | limit &/'; } > large.pipe
+try_all few
+test "$(grep -c '"n"' out)" = 3999
