@@ -1,18 +1,36 @@
 // Runs a pipeline as it reads: each step works through a full list, and builds another.
+import ./meaning { Flow, flow_of, passed_on, stream_in, through, whole }
 import ./operator { Operator, Stream }
 import ./pipeline { Pipeline, Step }
 import ./value { Record }
 
 // Returns every stream of the pipeline, by its id.
 pub fn run(pipeline: Pipeline, records: [Record]) -> List<Stream> {
+  claim result.size == pipeline.steps.size + 1
+  claim every id, stream in result { flow_of(stream) == stream_in(pipeline, id, whole(records)) }
+
   var streams: List<Stream> = [Stream { records }]
-  for written in pipeline.steps { streams.push(apply(written.step, streams[written.input])) }
+  for at, written in pipeline.steps {
+    invariant streams.size == at + 1
+    invariant every id, stream in streams {
+      flow_of(stream) == stream_in(pipeline, id, whole(records))
+    }
+
+    streams.push(apply(written.step, streams[written.input]))
+  }
+
   streams
 }
 
 fn apply(step: Step, input: Stream) -> Stream {
+  claim flow_of(result) == through(step, flow_of(input))
+
   var operator = Operator(step), records = List<Record>()
-  for record in input.records {
+  for at, record in input.records {
+    spec rest = Flow { records: input.records[at..], fault: input.fault }
+
+    invariant through(step, flow_of(input)) == passed_on(operator, rest).after(records)
+
     if operator.is_full() { break }
     match operator.accept(record) {
       :nothing => {}

@@ -1,0 +1,67 @@
+// What a pipeline means, for claims to use: each stream is what its step makes of the whole of the
+// stream before it. What a step does with one record is taken from the operator module.
+import ./operator { Copies, Effect, Fault, Operator, Stream }
+import ./pipeline { Pipeline, Step }
+import ./value { Record, Value }
+
+// A Stream of any length.
+pub spec data Flow { records: List<Record>, fault: Fault? }
+
+pub spec fn flow_of(stream: Stream) -> Flow {
+  Flow { records: stream.records, fault: stream.fault }
+}
+
+pub spec fn whole(records: [Record]) -> Flow { Flow { records, fault: none } }
+pub spec fn ended(fault: Fault?) -> Flow { Flow { records: [], fault } }
+
+pub spec fn Flow.after(self, front: [Record]) -> Flow {
+  Flow { records: front + @records, fault: @fault }
+}
+
+pub spec fn stream_in(pipeline: Pipeline, id: Int, source: Flow) -> Flow {
+  decreases id
+
+  if id <= 0 or id > pipeline.steps.size { return source }
+  written = pipeline.steps[id - 1]
+  through(written.step, stream_in(pipeline, written.input, source))
+}
+
+pub spec fn through(step: Step, input: Flow) -> Flow {
+  operator = started(step) else return ended(none)
+  passed_on(operator, input)
+}
+
+// All that an operator will pass on from now, if `input` is all that it has yet to get.
+pub spec fn passed_on(operator: Operator, input: Flow) -> Flow {
+  decreases input.records.size
+
+  if operator.is_full() { return ended(none) }
+  if input.records.size == 0 {
+    return if input.fault is none { whole(released(operator) else []) } else { input }
+  }
+
+  (next, effect) = accepted(operator, input.records[0]) else return ended(none)
+  rest = passed_on(next, Flow { records: input.records[1..], fault: input.fault })
+  match effect {
+    :nothing => rest
+    :one(record) => rest.after([record])
+    :each(copies) => rest.after(copies_of(copies, copies.items.value))
+    :failed(fault) => ended(fault)
+  }
+}
+
+pub spec fn copies_of(copies: Copies, items: [Value]) -> [Record] {
+  items.map(item => copied(copies, item) else copies.record)
+}
+
+// These let a spec function call the code. To a proof, each is none only if the call doesn't
+// return, as when memory runs out, so the fallbacks above describe no run that has a result.
+pub fn started(step: Step) -> Operator? { Operator(step) }
+pub fn released(operator: Operator) -> List<Record>? { operator.release() }
+pub fn copied(copies: Copies, item: Value) -> Record? { copies.with_item(item) }
+
+pub fn accepted(operator: Operator, record: Record) -> (Operator, Effect)? {
+  var next = copy operator
+  effect = next.accept(record)
+  (next, effect)
+}
