@@ -57,7 +57,7 @@ fn what_a_group_holds(grouping: Grouping) -> Text {
 // Returns a line if the step is anything but computed for one output, as it was written.
 fn note_on_step(pipeline: Pipeline, body: [Node], id: StreamId) -> Text {
   step = label(pipeline, id)
-  stage = fuse.stage_at(body, pipeline.route_to(id))
+  stage = fuse.stage_at(body, fuse.route_to(pipeline, id))
     else return "Dropped {step}, which leads to no output.\n"
   if stage.id != id {
     return "Merged {step}, with the same step on line {pipeline.steps[stage.id - 1].line}.\n"

@@ -1,6 +1,7 @@
 // Turns a pipeline's lists into a tree of nested steps. Each step hands its records straight to
 // those in its body, and outputs whose chains begin alike share those steps.
-import ./pipeline { Link, Pipeline, Step, StreamId }
+import ./meaning { Flow, outputs_of, stream_in, through }
+import ./pipeline { Pipeline, Step, StreamId }
 
 // An output is given by its position in the pipeline's outputs.
 pub type Node = output(Size) | stage(Stage)
@@ -8,15 +9,76 @@ pub type Node = output(Size) | stage(Stage)
 // If a step was written more than once, `id` is one of those that this stands for.
 pub data Stage { step: Step, id: StreamId, body: List<Node> }
 
+// Whether each output below gets the stream that's wanted for it, if the body is given `input`.
+pub spec fn all_deliver(body: [Node], input: Flow, wanted: [Flow]) -> Bool {
+  every node in body { delivers(node, input, wanted) }
+}
+
+pub spec fn delivers(node: Node, input: Flow, wanted: [Flow]) -> Bool {
+  match node {
+    :output(at) => at < wanted.size and input == wanted[at]
+    :stage(stage) => every inner in stage.body {
+      delivers(inner, through(stage.step, input), wanted)
+    }
+  }
+}
+
 // Returns the body of the loop over the source. A step that leads to no output is left out.
 pub fn fuse(pipeline: Pipeline) -> List<Node> {
+  claim every source: Flow { all_deliver(result, source, outputs_of(pipeline, source)) }
+
   var body = List<Node>()
-  for at, output in pipeline.outputs { add_branch(edit body, pipeline.route_to(output.stream), at) }
+  for at, output in pipeline.outputs {
+    invariant every source: Flow { all_deliver(body, source, outputs_of(pipeline, source)) }
+
+    add_branch(edit body, route_to(pipeline, output.stream), at)
+  }
 
   body
 }
 
+pub data Link { id: StreamId, step: Step }
+
+spec fn along(route: [Link], input: Flow) -> Flow {
+  if route.size == 0 { input } else { along(route[1..], through(route[0].step, input)) }
+}
+
+proof fn one_step_further(route: [Link], link: Link, input: Flow) {
+  claim along(route + [link], input) == through(link.step, along(route, input))
+
+  if route.size > 0 {
+    one_step_further(route[1..], link, through(route[0].step, input))
+  }
+}
+
+// The steps that lead from the source to a stream, in order.
+pub fn route_to(pipeline: Pipeline, stream: StreamId) -> List<Link> {
+  require stream <= pipeline.steps.size
+  claim every source: Flow { along(result, source) == stream_in(pipeline, stream, source) }
+
+  if stream == 0 { return [] }
+  written = pipeline.steps[stream - 1]
+  var route = route_to(pipeline, written.input)
+  link = Link { id: stream, step: written.step }
+  prove every source: Flow {
+    along(route + [link], source) == stream_in(pipeline, stream, source)
+  } by {
+    one_step_further(route, link, source)
+  }
+
+  route.push(link)
+  route
+}
+
 fn add_branch(edit body: List<Node>, route: [Link], output: Size) {
+  claim every input: Flow, wanted: [Flow] {
+    if all_deliver(old body, input, wanted)
+        and output < wanted.size
+        and along(route, input) == wanted[output] {
+      all_deliver(body, input, wanted)
+    }
+  }
+
   [link, ..] = route else return body.push(:output(output))
   for edit node in body {
     if edit node is :stage(stage) and stage.step == link.step {

@@ -26,6 +26,11 @@ pub spec fn stream_in(pipeline: Pipeline, id: Int, source: Flow) -> Flow {
   through(written.step, stream_in(pipeline, written.input, source))
 }
 
+// The stream of each output, in order.
+pub spec fn outputs_of(pipeline: Pipeline, source: Flow) -> [Flow] {
+  pipeline.outputs.map(output => stream_in(pipeline, output.stream, source))
+}
+
 pub spec fn through(step: Step, input: Flow) -> Flow {
   operator = started(step) else return ended(none)
   passed_on(operator, input)

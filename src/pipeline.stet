@@ -33,19 +33,6 @@ pub data Pipeline { source: Text, steps: List<WrittenStep>, outputs: List<Output
   where every at, written in steps { written.input <= at },
     every output in outputs { output.stream <= steps.size }
 
-pub data Link { id: StreamId, step: Step }
-
-// The steps that lead from the source to a stream, in order.
-pub fn Pipeline.route_to(self, stream: StreamId) -> List<Link> {
-  require stream <= @steps.size
-
-  if stream == 0 { return [] }
-  written = @steps[stream - 1]
-  var route = @route_to(written.input)
-  route.push(Link { id: stream, step: written.step })
-  route
-}
-
 // The height of the tallest expression whose value goes into the step's records.
 pub fn Step.height(self) -> Int {
   heights: List<Int> = match self {
