@@ -1,18 +1,13 @@
 // Runs a fused program. Each record goes as far down the tree as it can before the next is read.
 import ./fuse
+import ./meaning { Flow, copies_of, ended, flow_of, outputs_of, passed_on, whole }
 import ./operator { Copies, Fault, Operator, Stream }
 import ./pipeline { Pipeline, StreamId }
 import ./value { Record }
 
 type Node = output(Size, List<Record>) | stage(Stage)
 
-type Stage {
-  id: StreamId,
-  operator: Operator,
-  status: Status,
-  usage: Usage = Usage {},
-  body: List<Node>,
-}
+type Stage { id: StreamId, operator: Operator, status: Status, given: Int = 0, body: List<Node> }
 
 // A stage is done once it's a full limit, or when nothing in its body is open any more.
 type Status = open | done | failed(Fault)
@@ -26,8 +21,15 @@ pub data Run { outputs: List<Stream>, records_read: Int, usage: Map<StreamId, Us
 pub type Machine { body: List<Node>, output_count: Size, records_read: Int = 0 }
 
 pub fn run(pipeline: Pipeline, records: [Record]) -> Run {
+  spec wanted = outputs_of(pipeline, whole(records))
+  claim result.outputs.size == pipeline.outputs.size
+  claim every at, stream in result.outputs { flow_of(stream) == wanted[at] }
+
   var machine = Machine(pipeline)
-  for record in records {
+  for at, record in records {
+    invariant machine.output_count == pipeline.outputs.size
+    invariant all_deliver(machine.body, whole(records[at..]), wanted)
+
     if not machine.wants_more() { break }
     machine.feed(record)
   }
@@ -48,17 +50,56 @@ pub fn Machine.feed(edit self, record: Record) {
 
 // Ends the source, and runs the loop over each buffer.
 pub fn Machine.finish(take self) -> Run {
-  var body = take @body
-  var ended = finish_all(edit body, none)
-  ended.sort_by(end => end.output)
-  var usage = Map<StreamId, Usage>()
-  gather_usage(body, edit usage)
-  Run { outputs: ended.map(end => end.stream), records_read: @records_read, usage }
+  var results = Results {}
+  finish_all(take @body, none, edit results)
+  outputs = List.filled_by(@output_count, at => {
+    results.streams.get(at) else panic("every output is in the tree")
+  })
+
+  Run { outputs, records_read: @records_read, usage: results.usage }
 }
 
-fn start(plan: [fuse.Node]) -> List<Node> { plan.map(node => start_node(node)) }
+// Whether each output below will end up with the stream that's wanted for it, if `rest` is all that
+// the body has yet to get.
+spec fn all_deliver(body: [Node], rest: Flow, wanted: [Flow]) -> Bool {
+  every node in body { delivers(node, rest, wanted) }
+}
+
+spec fn delivers(node: Node, rest: Flow, wanted: [Flow]) -> Bool {
+  match node {
+    :output(at, records) => at < wanted.size and rest.after(records) == wanted[at]
+    :stage(stage) => stage.is_closed_if_full()
+      and every inner in stage.body { delivers(inner, still_to_pass(stage, rest), wanted) }
+  }
+}
+
+spec fn Stage.is_closed_if_full(self) -> Bool { @status is not :open or not @operator.is_full() }
+
+spec fn still_to_pass(stage: Stage, rest: Flow) -> Flow {
+  match stage.status {
+    :open => passed_on(stage.operator, rest)
+    :done => ended(none)
+    :failed(fault) => ended(fault)
+  }
+}
+
+spec fn Stage.delivers(self, rest: Flow, wanted: [Flow]) -> Bool {
+  all_deliver(@body, still_to_pass(self, rest), wanted)
+}
+
+fn start(plan: [fuse.Node]) -> List<Node> {
+  claim every source: Flow, wanted: [Flow] {
+    if fuse.all_deliver(plan, source, wanted) { all_deliver(result, source, wanted) }
+  }
+
+  plan.map(node => start_node(node))
+}
 
 fn start_node(plan: fuse.Node) -> Node {
+  claim every source: Flow, wanted: [Flow] {
+    if fuse.delivers(plan, source, wanted) { delivers(result, source, wanted) }
+  }
+
   match plan {
     :output(output) => :output(output, [])
     :stage(planned) => {
@@ -75,7 +116,16 @@ fn start_node(plan: fuse.Node) -> Node {
   }
 }
 
-fn is_any_open(body: [Node]) -> Bool { body.any(node => node.is_open()) }
+fn is_any_open(body: [Node]) -> Bool {
+  // Once nothing is open, no record or fault that might follow could change an output.
+  claim if not result {
+    every a: Flow, b: Flow, wanted: [Flow] {
+      if all_deliver(body, a, wanted) { all_deliver(body, b, wanted) }
+    }
+  }
+
+  body.any(node => node.is_open())
+}
 
 fn Node.is_open(self) -> Bool {
   match self {
@@ -85,20 +135,55 @@ fn Node.is_open(self) -> Bool {
 }
 
 fn Stage.close_if_done(edit self) {
+  proved require @status is :open
+  claim @is_closed_if_full()
+  claim every rest: Flow, wanted: [Flow] {
+    if (old self).delivers(rest, wanted) { @delivers(rest, wanted) }
+  }
+
   if @operator.is_full() or not is_any_open(@body) { @status = :done }
 }
 
-fn feed_all(edit body: List<Node>, record: Record) {
-  for edit node in body {
-    match edit node {
-      :output(_, records) => records.push(record)
-      :stage(stage) => if stage.status is :open { stage.feed(record) }
+// Whether `after` is as good as `before` once these records have been taken off its input.
+spec fn has_taken(before: [Node], records: [Record], after: [Node]) -> Bool {
+  every rest: Flow, wanted: [Flow] {
+    if all_deliver(before, rest.after(records), wanted) { all_deliver(after, rest, wanted) }
+  }
+}
+
+spec fn is_partway(before: [Node], records: [Record], taken: Int, after: [Node]) -> Bool {
+  0 <= taken <= records.size and every rest: Flow, wanted: [Flow] {
+    if all_deliver(before, rest.after(records), wanted) {
+      all_deliver(after, rest.after(records[taken..]), wanted)
     }
   }
 }
 
+fn feed_all(edit body: List<Node>, record: Record) {
+  claim has_taken(old body, [record], body)
+
+  for edit node in body { node.feed(record) }
+}
+
+fn Node.feed(edit self, record: Record) {
+  claim every rest: Flow, wanted: [Flow] {
+    if delivers(old self, rest.after([record]), wanted) { delivers(self, rest, wanted) }
+  }
+
+  match edit self {
+    :output(_, records) => records.push(record)
+    :stage(stage) => if stage.status is :open { stage.feed(record) }
+  }
+}
+
 fn Stage.feed(edit self, record: Record) {
-  @usage.given += 1
+  proved require @status is :open
+  claim @is_closed_if_full()
+  claim every rest: Flow, wanted: [Flow] {
+    if (old self).delivers(rest.after([record]), wanted) { @delivers(rest, wanted) }
+  }
+
+  @given += 1
   match @operator.accept(record) {
     :nothing => {}
     :one(passed) => feed_all(edit @body, passed)
@@ -113,52 +198,73 @@ fn Stage.feed(edit self, record: Record) {
 }
 
 fn feed_copies(edit body: List<Node>, copies: Copies) {
-  for item in copies.items.value {
+  claim has_taken(old body, copies_of(copies, copies.items.value), body)
+
+  for at, item in copies.items.value {
+    invariant is_partway(old body, copies_of(copies, copies.items.value), at, body)
+
     if not is_any_open(body) { break }
     feed_all(edit body, copies.with_item(item))
   }
 }
 
 fn feed_records(edit body: List<Node>, records: [Record]) {
-  for record in records {
+  claim has_taken(old body, records, body)
+
+  for at, record in records {
+    invariant is_partway(old body, records, at, body)
+
     if not is_any_open(body) { break }
     feed_all(edit body, record)
   }
 }
 
-data EndedOutput { output: Size, stream: Stream }
+// What the finished nodes have left: streams by the output's position, and usage by the stage's id.
+type Results { streams: Map<Size, Stream> = Map(), usage: Map<StreamId, Usage> = Map() }
+
+spec fn Results.are_right(self, wanted: [Flow]) -> Bool {
+  every at, stream in @streams { at < wanted.size and flow_of(stream) == wanted[at] }
+}
+
+spec fn stays_right(body: [Node], fault: Fault?, before: Results, after: Results) -> Bool {
+  every wanted: [Flow] {
+    if all_deliver(body, ended(fault), wanted) and before.are_right(wanted) {
+      after.are_right(wanted)
+    }
+  }
+}
 
 // `fault` is what ended the body's input early, if anything did.
-fn finish_all(edit body: List<Node>, fault: Fault?) -> List<EndedOutput> {
-  var ended = List<EndedOutput>()
-  for edit node in body {
-    match edit node {
-      :output(output, records) =>
-        ended.push(EndedOutput { output, stream: Stream { records, fault } })
-      :stage(stage) => ended.append(stage.finish(fault))
-    }
-  }
+fn finish_all(take body: List<Node>, fault: Fault?, edit results: Results) {
+  claim stays_right(old body, fault, old results, results)
 
-  ended
-}
+  for node in take body {
+    invariant stays_right(old body, fault, old results, results)
 
-fn Stage.finish(edit self, fault: Fault?) -> List<EndedOutput> {
-  @usage.held = @operator.held_count()
-  match @status {
-    :open => {
-      if fault is none { feed_records(edit @body, @operator.release()) }
-      finish_all(edit @body, fault)
-    }
-    :done => finish_all(edit @body, none)
-    :failed(own) => finish_all(edit @body, own)
+    finish_node(node, fault, edit results)
   }
 }
 
-fn gather_usage(body: [Node], edit usage: Map<StreamId, Usage>) {
-  for node in body {
-    if node is :stage(stage) {
-      usage[stage.id] = stage.usage
-      gather_usage(stage.body, edit usage)
+fn finish_node(take node: Node, fault: Fault?, edit results: Results) {
+  claim every wanted: [Flow] {
+    if delivers(old node, ended(fault), wanted) and (old results).are_right(wanted) {
+      results.are_right(wanted)
+    }
+  }
+
+  match take node {
+    :output(at, records) => results.streams[at] = Stream { records, fault }
+    :stage(stage) => {
+      results.usage[stage.id] = Usage { given: stage.given, held: stage.operator.held_count() }
+      var body = take stage.body
+      match stage.status {
+        :open => {
+          if fault is none { feed_records(edit body, stage.operator.release()) }
+          finish_all(body, fault, edit results)
+        }
+        :done => finish_all(body, none, edit results)
+        :failed(own) => finish_all(body, own, edit results)
+      }
     }
   }
 }
