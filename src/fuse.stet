@@ -1,6 +1,6 @@
 // Turns a pipeline's lists into a tree of nested steps. Each step hands its records straight to
 // those in its body, and outputs whose chains begin alike share those steps.
-import ./meaning { Flow, outputs_of, stream_in, through }
+import ./meaning { Flow, Goal, goal_for, stream_in, through }
 import ./pipeline { Pipeline, Step, StreamId }
 
 // An output is given by its position in the pipeline's outputs.
@@ -9,27 +9,42 @@ pub type Node = output(Size) | stage(Stage)
 // If a step was written more than once, `id` is one of those that this stands for.
 pub data Stage { step: Step, id: StreamId, body: List<Node> }
 
-// Whether each output below gets the stream that's wanted for it, if the body is given `input`.
-pub spec fn all_deliver(body: [Node], input: Flow, wanted: [Flow]) -> Bool {
-  every node in body { delivers(node, input, wanted) }
+// Whether each output and step below gets what the goal has for it, if the body is given `input`.
+pub spec fn all_deliver(body: [Node], input: Flow, goal: Goal) -> Bool {
+  every node in body { delivers(node, input, goal) }
 }
 
-pub spec fn delivers(node: Node, input: Flow, wanted: [Flow]) -> Bool {
+pub spec fn delivers(node: Node, input: Flow, goal: Goal) -> Bool {
   match node {
-    :output(at) => at < wanted.size and input == wanted[at]
-    :stage(stage) => every inner in stage.body {
-      delivers(inner, through(stage.step, input), wanted)
-    }
+    :output(at) => goal.wants(at, input)
+    :stage(stage) => goal.allows(stage.id, input.records.size)
+      and every inner in stage.body { delivers(inner, through(stage.step, input), goal) }
   }
+}
+
+// Whether no step is done twice on the same input, anywhere in the tree.
+pub spec fn repeats_nothing(body: [Node]) -> Bool {
+  (every i in 0..body.size {
+    every j in 0..i { not do_the_same(body[i], body[j]) }
+  })
+    and every node in body {
+      if node is :stage(stage) { repeats_nothing(stage.body) }
+    }
+}
+
+spec fn do_the_same(a: Node, b: Node) -> Bool {
+  a is :stage(first) and b is :stage(second) and first.step == second.step
 }
 
 // Returns the body of the loop over the source. A step that leads to no output is left out.
 pub fn fuse(pipeline: Pipeline) -> List<Node> {
-  claim every source: Flow { all_deliver(result, source, outputs_of(pipeline, source)) }
+  claim every source: Flow { all_deliver(result, source, goal_for(pipeline, source)) }
+  claim repeats_nothing(result)
 
   var body = List<Node>()
   for at, output in pipeline.outputs {
-    invariant every source: Flow { all_deliver(body, source, outputs_of(pipeline, source)) }
+    invariant every source: Flow { all_deliver(body, source, goal_for(pipeline, source)) }
+    invariant repeats_nothing(body)
 
     add_branch(edit body, route_to(pipeline, output.stream), at)
   }
@@ -43,27 +58,40 @@ spec fn along(route: [Link], input: Flow) -> Flow {
   if route.size == 0 { input } else { along(route[1..], through(route[0].step, input)) }
 }
 
-proof fn one_step_further(route: [Link], link: Link, input: Flow) {
+// Whether no step of the route gets more records than the goal allows it.
+spec fn fits(route: [Link], input: Flow, goal: Goal) -> Bool {
+  if route.size == 0 { return true }
+  goal.allows(route[0].id, input.records.size)
+    and fits(route[1..], through(route[0].step, input), goal)
+}
+
+proof fn one_step_further(route: [Link], link: Link, input: Flow, goal: Goal) {
   claim along(route + [link], input) == through(link.step, along(route, input))
+  claim if fits(route, input, goal) and goal.allows(link.id, along(route, input).records.size) {
+    fits(route + [link], input, goal)
+  }
 
   if route.size > 0 {
-    one_step_further(route[1..], link, through(route[0].step, input))
+    one_step_further(route[1..], link, through(route[0].step, input), goal)
   }
+}
+
+spec fn leads_to(route: [Link], pipeline: Pipeline, stream: Int, source: Flow) -> Bool {
+  along(route, source) == stream_in(pipeline, stream, source)
+    and fits(route, source, goal_for(pipeline, source))
 }
 
 // The steps that lead from the source to a stream, in order.
 pub fn route_to(pipeline: Pipeline, stream: StreamId) -> List<Link> {
   require stream <= pipeline.steps.size
-  claim every source: Flow { along(result, source) == stream_in(pipeline, stream, source) }
+  claim every source: Flow { leads_to(result, pipeline, stream, source) }
 
   if stream == 0 { return [] }
   written = pipeline.steps[stream - 1]
   var route = route_to(pipeline, written.input)
   link = Link { id: stream, step: written.step }
-  prove every source: Flow {
-    along(route + [link], source) == stream_in(pipeline, stream, source)
-  } by {
-    one_step_further(route, link, source)
+  prove every source: Flow { leads_to(route + [link], pipeline, stream, source) } by {
+    one_step_further(route, link, source, goal_for(pipeline, source))
   }
 
   route.push(link)
@@ -71,13 +99,15 @@ pub fn route_to(pipeline: Pipeline, stream: StreamId) -> List<Link> {
 }
 
 fn add_branch(edit body: List<Node>, route: [Link], output: Size) {
-  claim every input: Flow, wanted: [Flow] {
-    if all_deliver(old body, input, wanted)
-        and output < wanted.size
-        and along(route, input) == wanted[output] {
-      all_deliver(body, input, wanted)
+  claim every input: Flow, goal: Goal {
+    if all_deliver(old body, input, goal)
+        and fits(route, input, goal)
+        and goal.wants(output, along(route, input)) {
+      all_deliver(body, input, goal)
     }
   }
+
+  claim if repeats_nothing(old body) { repeats_nothing(body) }
 
   [link, ..] = route else return body.push(:output(output))
   for edit node in body {

@@ -1,6 +1,6 @@
 // Runs a fused program. Each record goes as far down the tree as it can before the next is read.
 import ./fuse
-import ./meaning { Flow, copies_of, ended, flow_of, outputs_of, passed_on, whole }
+import ./meaning { Flow, Goal, copies_of, ended, flow_of, goal_for, passed_on, whole }
 import ./operator { Copies, Fault, Operator, Stream }
 import ./pipeline { Pipeline, StreamId }
 import ./value { Record }
@@ -21,14 +21,15 @@ pub data Run { outputs: List<Stream>, records_read: Int, usage: Map<StreamId, Us
 pub type Machine { body: List<Node>, output_count: Size, records_read: Int = 0 }
 
 pub fn run(pipeline: Pipeline, records: [Record]) -> Run {
-  spec wanted = outputs_of(pipeline, whole(records))
+  spec goal = goal_for(pipeline, whole(records))
   claim result.outputs.size == pipeline.outputs.size
-  claim every at, stream in result.outputs { flow_of(stream) == wanted[at] }
+  claim every at, stream in result.outputs { goal.wants(at, flow_of(stream)) }
+  claim every id, usage in result.usage { goal.allows(id, usage.given) }
 
   var machine = Machine(pipeline)
   for at, record in records {
     invariant machine.output_count == pipeline.outputs.size
-    invariant all_deliver(machine.body, whole(records[at..]), wanted)
+    invariant all_deliver(machine.body, whole(records[at..]), goal)
 
     if not machine.wants_more() { break }
     machine.feed(record)
@@ -59,21 +60,27 @@ pub fn Machine.finish(take self) -> Run {
   Run { outputs, records_read: @records_read, usage: results.usage }
 }
 
-// Whether each output below will end up with the stream that's wanted for it, if `rest` is all that
-// the body has yet to get.
-spec fn all_deliver(body: [Node], rest: Flow, wanted: [Flow]) -> Bool {
-  every node in body { delivers(node, rest, wanted) }
+// Whether each output and step below will end up as the goal has it, if `rest` is all that the
+// body has yet to get.
+spec fn all_deliver(body: [Node], rest: Flow, goal: Goal) -> Bool {
+  every node in body { delivers(node, rest, goal) }
 }
 
-spec fn delivers(node: Node, rest: Flow, wanted: [Flow]) -> Bool {
+spec fn delivers(node: Node, rest: Flow, goal: Goal) -> Bool {
   match node {
-    :output(at, records) => at < wanted.size and rest.after(records) == wanted[at]
+    :output(at, records) => goal.wants(at, rest.after(records))
     :stage(stage) => stage.is_closed_if_full()
-      and every inner in stage.body { delivers(inner, still_to_pass(stage, rest), wanted) }
+      and goal.allows(stage.id, runs_in_all(stage, rest))
+      and every inner in stage.body { delivers(inner, still_to_pass(stage, rest), goal) }
   }
 }
 
 spec fn Stage.is_closed_if_full(self) -> Bool { @status is not :open or not @operator.is_full() }
+
+// The most that the stage's count can come to.
+spec fn runs_in_all(stage: Stage, rest: Flow) -> Int {
+  if stage.status is :open { stage.given + rest.records.size } else { stage.given }
+}
 
 spec fn still_to_pass(stage: Stage, rest: Flow) -> Flow {
   match stage.status {
@@ -83,21 +90,21 @@ spec fn still_to_pass(stage: Stage, rest: Flow) -> Flow {
   }
 }
 
-spec fn Stage.delivers(self, rest: Flow, wanted: [Flow]) -> Bool {
-  all_deliver(@body, still_to_pass(self, rest), wanted)
+spec fn Stage.delivers(self, rest: Flow, goal: Goal) -> Bool {
+  goal.allows(@id, runs_in_all(self, rest)) and all_deliver(@body, still_to_pass(self, rest), goal)
 }
 
 fn start(plan: [fuse.Node]) -> List<Node> {
-  claim every source: Flow, wanted: [Flow] {
-    if fuse.all_deliver(plan, source, wanted) { all_deliver(result, source, wanted) }
+  claim every source: Flow, goal: Goal {
+    if fuse.all_deliver(plan, source, goal) { all_deliver(result, source, goal) }
   }
 
   plan.map(node => start_node(node))
 }
 
 fn start_node(plan: fuse.Node) -> Node {
-  claim every source: Flow, wanted: [Flow] {
-    if fuse.delivers(plan, source, wanted) { delivers(result, source, wanted) }
+  claim every source: Flow, goal: Goal {
+    if fuse.delivers(plan, source, goal) { delivers(result, source, goal) }
   }
 
   match plan {
@@ -119,8 +126,8 @@ fn start_node(plan: fuse.Node) -> Node {
 fn is_any_open(body: [Node]) -> Bool {
   // Once nothing is open, no record or fault that might follow could change an output.
   claim if not result {
-    every a: Flow, b: Flow, wanted: [Flow] {
-      if all_deliver(body, a, wanted) { all_deliver(body, b, wanted) }
+    every a: Flow, b: Flow, goal: Goal {
+      if all_deliver(body, a, goal) { all_deliver(body, b, goal) }
     }
   }
 
@@ -137,8 +144,8 @@ fn Node.is_open(self) -> Bool {
 fn Stage.close_if_done(edit self) {
   proved require @status is :open
   claim @is_closed_if_full()
-  claim every rest: Flow, wanted: [Flow] {
-    if (old self).delivers(rest, wanted) { @delivers(rest, wanted) }
+  claim every rest: Flow, goal: Goal {
+    if (old self).delivers(rest, goal) { @delivers(rest, goal) }
   }
 
   if @operator.is_full() or not is_any_open(@body) { @status = :done }
@@ -146,15 +153,15 @@ fn Stage.close_if_done(edit self) {
 
 // Whether `after` is as good as `before` once these records have been taken off its input.
 spec fn has_taken(before: [Node], records: [Record], after: [Node]) -> Bool {
-  every rest: Flow, wanted: [Flow] {
-    if all_deliver(before, rest.after(records), wanted) { all_deliver(after, rest, wanted) }
+  every rest: Flow, goal: Goal {
+    if all_deliver(before, rest.after(records), goal) { all_deliver(after, rest, goal) }
   }
 }
 
 spec fn is_partway(before: [Node], records: [Record], taken: Int, after: [Node]) -> Bool {
-  0 <= taken <= records.size and every rest: Flow, wanted: [Flow] {
-    if all_deliver(before, rest.after(records), wanted) {
-      all_deliver(after, rest.after(records[taken..]), wanted)
+  0 <= taken <= records.size and every rest: Flow, goal: Goal {
+    if all_deliver(before, rest.after(records), goal) {
+      all_deliver(after, rest.after(records[taken..]), goal)
     }
   }
 }
@@ -166,8 +173,8 @@ fn feed_all(edit body: List<Node>, record: Record) {
 }
 
 fn Node.feed(edit self, record: Record) {
-  claim every rest: Flow, wanted: [Flow] {
-    if delivers(old self, rest.after([record]), wanted) { delivers(self, rest, wanted) }
+  claim every rest: Flow, goal: Goal {
+    if delivers(old self, rest.after([record]), goal) { delivers(self, rest, goal) }
   }
 
   match edit self {
@@ -179,8 +186,8 @@ fn Node.feed(edit self, record: Record) {
 fn Stage.feed(edit self, record: Record) {
   proved require @status is :open
   claim @is_closed_if_full()
-  claim every rest: Flow, wanted: [Flow] {
-    if (old self).delivers(rest.after([record]), wanted) { @delivers(rest, wanted) }
+  claim every rest: Flow, goal: Goal {
+    if (old self).delivers(rest.after([record]), goal) { @delivers(rest, goal) }
   }
 
   @given += 1
@@ -222,15 +229,14 @@ fn feed_records(edit body: List<Node>, records: [Record]) {
 // What the finished nodes have left: streams by the output's position, and usage by the stage's id.
 type Results { streams: Map<Size, Stream> = Map(), usage: Map<StreamId, Usage> = Map() }
 
-spec fn Results.are_right(self, wanted: [Flow]) -> Bool {
-  every at, stream in @streams { at < wanted.size and flow_of(stream) == wanted[at] }
+spec fn Results.are_right(self, goal: Goal) -> Bool {
+  (every at, stream in @streams { goal.wants(at, flow_of(stream)) })
+    and every id, usage in @usage { goal.allows(id, usage.given) }
 }
 
 spec fn stays_right(body: [Node], fault: Fault?, before: Results, after: Results) -> Bool {
-  every wanted: [Flow] {
-    if all_deliver(body, ended(fault), wanted) and before.are_right(wanted) {
-      after.are_right(wanted)
-    }
+  every goal: Goal {
+    if all_deliver(body, ended(fault), goal) and before.are_right(goal) { after.are_right(goal) }
   }
 }
 
@@ -246,9 +252,9 @@ fn finish_all(take body: List<Node>, fault: Fault?, edit results: Results) {
 }
 
 fn finish_node(take node: Node, fault: Fault?, edit results: Results) {
-  claim every wanted: [Flow] {
-    if delivers(old node, ended(fault), wanted) and (old results).are_right(wanted) {
-      results.are_right(wanted)
+  claim every goal: Goal {
+    if delivers(old node, ended(fault), goal) and (old results).are_right(goal) {
+      results.are_right(goal)
     }
   }
 

@@ -26,9 +26,23 @@ pub spec fn stream_in(pipeline: Pipeline, id: Int, source: Flow) -> Flow {
   through(written.step, stream_in(pipeline, written.input, source))
 }
 
-// The stream of each output, in order.
-pub spec fn outputs_of(pipeline: Pipeline, source: Flow) -> [Flow] {
-  pipeline.outputs.map(output => stream_in(pipeline, output.stream, source))
+// What a fused program has to match: each output's stream, and the input of each written step.
+pub spec data Goal { outputs: List<Flow>, inputs: List<Flow> }
+
+pub spec fn goal_for(pipeline: Pipeline, source: Flow) -> Goal {
+  Goal {
+    outputs: pipeline.outputs.map(output => stream_in(pipeline, output.stream, source)),
+    inputs: pipeline.steps.map(written => stream_in(pipeline, written.input, source)),
+  }
+}
+
+pub spec fn Goal.wants(self, output: Int, flow: Flow) -> Bool {
+  0 <= output < @outputs.size and flow == @outputs[output]
+}
+
+// Whether a step that runs this many times runs at most once for each record of its input.
+pub spec fn Goal.allows(self, id: Int, runs: Int) -> Bool {
+  1 <= id <= @inputs.size and runs <= @inputs[id - 1].records.size
 }
 
 pub spec fn through(step: Step, input: Flow) -> Flow {
