@@ -1,0 +1,56 @@
+// The spec's promises, in terms of the two versions that the commands run.
+import ./machine
+import ./meaning { Flow, passed_on, stream_in, whole }
+import ./pipeline { Pipeline }
+import ./plain
+import ./value { Record }
+
+// Each output has the same records in the same order, and ends in the same way.
+pub proof fn versions_agree(pipeline: Pipeline, records: [Record], at: Size) {
+  require at < pipeline.outputs.size
+  claim if machine.run(pipeline, records) returns fused
+      and plain.run(pipeline, records) returns streams {
+    fused.outputs[at] == streams[pipeline.outputs[at].stream]
+  }
+}
+
+// Adding steps and outputs to a pipeline, with whatever limits or failures, changes no output that
+// it already had.
+pub proof fn no_branch_harms_another(
+  small: Pipeline,
+  large: Pipeline,
+  records: [Record],
+  in_small: Size,
+  in_large: Size,
+) {
+  require small.steps.is_prefix_of(large.steps)
+  require in_small < small.outputs.size, in_large < large.outputs.size
+  require small.outputs[in_small].stream == large.outputs[in_large].stream
+  claim if machine.run(small, records) returns before
+      and machine.run(large, records) returns after {
+    before.outputs[in_small] == after.outputs[in_large]
+  }
+
+  later_steps_change_nothing(small, large, small.outputs[in_small].stream, whole(records))
+}
+
+proof fn later_steps_change_nothing(small: Pipeline, large: Pipeline, id: Size, source: Flow) {
+  require small.steps.is_prefix_of(large.steps), id <= small.steps.size
+  decreases id
+  claim stream_in(small, id, source) == stream_in(large, id, source)
+
+  if id > 0 {
+    later_steps_change_nothing(small, large, small.steps[id - 1].input, source)
+  }
+}
+
+// A limit never stops early or late, and hides a failure only if that came after its last record.
+pub proof fn a_limit_takes_the_first(count: Size, input: Flow) {
+  decreases count
+  claim passed_on(:limit(count), input)
+    == if count <= input.records.size { whole(input.records[..count]) } else { input }
+
+  if count > 0 and input.records.size > 0 {
+    a_limit_takes_the_first(count - 1, Flow { records: input.records[1..], fault: input.fault })
+  }
+}
