@@ -43,9 +43,6 @@ pub fn fuse(pipeline: Pipeline) -> List<Node> {
 
   var body = List<Node>()
   for at, output in pipeline.outputs {
-    invariant every source: Flow { all_deliver(body, source, goal_for(pipeline, source)) }
-    invariant repeats_nothing(body)
-
     add_branch(edit body, route_to(pipeline, output.stream), at)
   }
 

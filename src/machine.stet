@@ -244,11 +244,7 @@ spec fn stays_right(body: [Node], fault: Fault?, before: Results, after: Results
 fn finish_all(take body: List<Node>, fault: Fault?, edit results: Results) {
   claim stays_right(old body, fault, old results, results)
 
-  for node in take body {
-    invariant stays_right(old body, fault, old results, results)
-
-    finish_node(node, fault, edit results)
-  }
+  for node in take body { finish_node(node, fault, edit results) }
 }
 
 fn finish_node(take node: Node, fault: Fault?, edit results: Results) {

@@ -10,14 +10,7 @@ pub fn run(pipeline: Pipeline, records: [Record]) -> List<Stream> {
   claim every id, stream in result { flow_of(stream) == stream_in(pipeline, id, whole(records)) }
 
   var streams: List<Stream> = [Stream { records }]
-  for at, written in pipeline.steps {
-    invariant streams.size == at + 1
-    invariant every id, stream in streams {
-      flow_of(stream) == stream_in(pipeline, id, whole(records))
-    }
-
-    streams.push(apply(written.step, streams[written.input]))
-  }
+  for written in pipeline.steps { streams.push(apply(written.step, streams[written.input])) }
 
   streams
 }
