@@ -59,6 +59,7 @@ fn note_on_step(pipeline: Pipeline, body: [Node], id: StreamId) -> Text {
   step = label(pipeline, id)
   stage = fuse.stage_at(body, fuse.route_to(pipeline, id))
     else return "Dropped {step}, which leads to no output.\n"
+  if not stage.needs_records() { return "Dropped {step}, because of a limit of 0.\n" }
   if stage.id != id {
     return "Merged {step}, with the same step on line {pipeline.steps[stage.id - 1].line}.\n"
   }

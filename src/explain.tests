@@ -43,3 +43,13 @@ test "a step that's repeated or unused is named" {
 
     """
 }
+
+test "a sort before a limit of 0 holds nothing" {
+  expect explained(["output a = s | sort by x | limit 0"]) == """
+    2 steps became 1 loop, with no buffer.
+
+    Dropped line 2 (sort by x), because of a limit of 0.
+    Dropped line 2 (limit 0), because of a limit of 0.
+
+    """
+}
