@@ -18,3 +18,24 @@
    explained.
 5. The loop program that's printed is the one that was run and compared.
 6. A failure is never hidden: an output that's cut short says so, and the exit code isn't 0.
+
+## Other rules
+- Two chains share their steps as far as they're written alike, even with no name in common. Steps
+  are never reordered, so a limit after a sort doesn't shrink the sort's buffer.
+- The plain version runs every step as written, even one that leads to no output.
+- A sort or a group passes on nothing if a failure cut its input short.
+- Values sort in this order: null, false, true, numbers, text by code point, lists, records. `min`
+  and `max` use the same order, but `<` fails on values of different kinds.
+- The order of a record's fields is kept, but doesn't matter to `==`, sorting or grouping.
+- With no values, `sum` and `count` are 0, and `avg`, `min` and `max` are null.
+- Numbers are printed in their shortest plain form, so 1.50 is 1.5 and 1e3 is 1000. A half is
+  rounded away from zero, and `%` has the sign of its divisor. `+` also joins texts.
+- Blank lines among the records are skipped. A line that isn't one JSON object, or that repeats a
+  field's name, ends the command with no output. `compare` reads every line, and `run` only those
+  that it needs.
+- The spec gives no limits. These are there so that no input overflows the stack, and no number
+  fills the memory:
+  - A number has up to 1,000 digits on each side of the point, and an input record nests 100 deep.
+  - A chain has up to 1,000 steps from the source.
+  - An expression nests about 200 deep, and has about 1,000 operators in a row. The expressions
+    that build a chain's records nest 10,000 deep in all.
