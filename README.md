@@ -105,4 +105,5 @@ Only tested:
 - That the printed loops are the program that runs. For those pipelines, in which no step fails,
   they're run as Python, and have to give the same records and run each step as often.
 - That limits stop work early, that only sorts and groups hold records, and the explanations.
+- The loop in which `run` feeds the proved machine as it reads. `compare` uses the proved loop.
 - Parsing, arithmetic, reading and printing records, and the exit codes.

@@ -1,6 +1,6 @@
 // The spec's promises, in terms of the two versions that the commands run.
 import ./machine
-import ./meaning { Flow, passed_on, stream_in, whole }
+import ./meaning { Flow, passed_on, stream_in, through, whole }
 import ./pipeline { Pipeline }
 import ./plain
 import ./value { Record }
@@ -46,11 +46,18 @@ proof fn later_steps_change_nothing(small: Pipeline, large: Pipeline, id: Size, 
 
 // A limit never stops early or late, and hides a failure only if that came after its last record.
 pub proof fn a_limit_takes_the_first(count: Size, input: Flow) {
+  claim through(:limit(count), input)
+    == if count <= input.records.size { whole(input.records[..count]) } else { input }
+
+  counts_down(count, input)
+}
+
+proof fn counts_down(count: Size, input: Flow) {
   decreases count
   claim passed_on(:limit(count), input)
     == if count <= input.records.size { whole(input.records[..count]) } else { input }
 
   if count > 0 and input.records.size > 0 {
-    a_limit_takes_the_first(count - 1, Flow { records: input.records[1..], fault: input.fault })
+    counts_down(count - 1, Flow { records: input.records[1..], fault: input.fault })
   }
 }
