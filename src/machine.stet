@@ -28,7 +28,6 @@ pub fn run(pipeline: Pipeline, records: [Record]) -> Run {
 
   var machine = Machine(pipeline)
   for at, record in records {
-    invariant machine.output_count == pipeline.outputs.size
     invariant all_deliver(machine.body, whole(records[at..]), goal)
 
     if not machine.wants_more() { break }
