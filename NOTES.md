@@ -30,6 +30,7 @@
 - With no values, `sum` and `count` are 0, and `avg`, `min` and `max` are null.
 - Numbers are printed in their shortest plain form, so 1.50 is 1.5 and 1e3 is 1000. A half is
   rounded away from zero, and `%` has the sign of its divisor. `+` also joins texts.
+- A position past either end of a list gives null, however far past it is. A fraction there fails.
 - Blank lines among the records are skipped. A line that isn't one JSON object, or that repeats a
   field's name, ends the command with no output. `compare` reads every line, and `run` only those
   that it needs.

@@ -69,7 +69,7 @@ fn look_up(owner: Value, key: Value, whole: Expression) -> Value {
   match (owner, key) {
     (:null, _) | (_, :null) => :null
     (:record(record), :text(name)) => record.get(name)
-    (:list(items), :number(number)) if number.to_int() is some(position) =>
+    (:list(items), :number(number)) if number.to_nearest_int() is some(position) =>
       items.value.get(if position < 0 { position + items.value.size } else { position }) else :null
     else => fail unusable(whole, [owner, key])
   }
@@ -124,8 +124,9 @@ fn call(function: Function, arguments: [Value], whole: Expression) -> Value {
       :list(Frozen.of(text.split_text(separator).map(part => Value.text(part))))
     }
     (:round, [:number(number), :number(places)]) => {
-      count = places.to_int() else fail bad_places(whole)
-      :number(number.rounded(Size.of(count) else fail bad_places(whole)))
+      count = places.to_nearest_int() else fail bad_places(whole)
+      if count < 0 { fail bad_places(whole) }
+      :number(number.rounded(count))
     }
     else => fail unusable(whole, arguments)
   }

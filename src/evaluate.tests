@@ -32,6 +32,13 @@ test "functions" {
     == `[["a","b",""],true,false]`
 }
 
+test "a position or a count of places can be any whole number" {
+  huge = "12345678901234567890"
+  expect answer("[round(price, {huge}), tags[{huge}], tags[-{huge}]]") == "[19.99,null,null]"
+  expect answer("round(price, -{huge})").ends_with("needs a whole number of places, from 0 up")
+  expect answer("tags[0.5]") == "tags[0.5] can't be worked out from a list and a number"
+}
+
 test "null is passed along, and only == and != take it as a value" {
   expect answer(each("absent + 1", "-absent", "absent < 1", "absent.x", "len(absent)")) == "null"
   expect answer("[absent == null, absent != 1, not absent]") == "[true,true,null]"

@@ -67,8 +67,11 @@ pub Number is Shown {
   }
 }
 
-pub fn Number.to_int(self) -> Int? {
-  if @places == 0 { @units.to_int() } else { none }
+// Returns none for a fraction. A whole number that's too large gives the nearest Int, which is just
+// as far beyond any list's items or any number's places.
+pub fn Number.to_nearest_int(self) -> Int? {
+  if @places > 0 { return none }
+  @units.to_int() else if @units.negative { Int.min_value() } else { Int.max_value() }
 }
 
 fn Number.units_at(self, places: Size) -> big.Integer {
@@ -112,7 +115,9 @@ pub fn Number.modulo(self, divisor: Number) -> Number? {
 }
 
 // A half is rounded away from zero.
-pub fn Number.rounded(self, places: Size) -> Number {
+pub fn Number.rounded(self, places: Int) -> Number {
+  require places >= 0
+
   if places >= @places { return self }
   units = @units.div_rounded(power_of_ten(@places - places), :half_up)
     else panic("a power of ten isn't zero")
