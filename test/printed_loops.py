@@ -1,6 +1,6 @@
 #!/usr/bin/env python3
-"""Checks the built program, $PROGRAM, on random pipelines, against two things that share no code
-with it: a model that builds a list after every step, and the printed loop program run as Python."""
+"""Checks that the loops which the built program, $PROGRAM, prints are the program that it runs.
+Python parses them, and they're run here with model.py's rules for expressions."""
 import ast
 import json
 import os
@@ -8,6 +8,10 @@ import random
 import re
 import subprocess
 from collections import Counter
+
+import model
+from mixed_cases import Case, mixed_case, step_text
+from model import Failure, Stream, of_kind, rank, to_json
 
 
 def running(rows):
@@ -39,8 +43,9 @@ STEPS = {
 }
 
 
-def random_case(rng):
-    """Returns a pipeline with one step on each line, its records, and each output's records."""
+def whole_number_case(seed):
+    """These have longer chains and more limits than the mixed cases, and no step fails."""
+    rng = random.Random(seed)
     source = [{"id": at, "n": rng.randrange(7)} for at in range(rng.randrange(13))]
     lines, streams, outputs = ["source s0"], [source], {}
     last = rng.randint(1, 7)
@@ -57,23 +62,19 @@ def random_case(rng):
         streams.append(rows)
         if number == last or rng.random() < 0.5:
             lines.append(f"output s{number}")
-            outputs[f"s{number}"] = rows
-    return "\n".join(lines), source, outputs
-
-
-class Record(dict):
-    __getattr__ = dict.get
+            outputs[f"s{number}"] = Stream(model.from_json(json.dumps(rows)))
+    return Case("\n".join(lines), "".join(json.dumps(row) + "\n" for row in source), outputs, {})
 
 
 class Totals(dict):
     def __init__(self, aggregates):
         self.aggregates, self.added = aggregates, []
-        self.update({name: aggregate([]) for name, aggregate in aggregates.items()})
+        self.update({name: model.total(how, []) for name, how in aggregates.items()})
 
     def add(self, amounts):
         self.added.append(amounts)
-        for name, aggregate in self.aggregates.items():
-            self[name] = aggregate([each[name] for each in self.added])
+        for name, how in self.aggregates.items():
+            self[name] = model.total(how, [each[name] for each in self.added])
 
 
 class Groups:
@@ -81,92 +82,164 @@ class Groups:
         self.aggregates, self.groups = aggregates, {}
 
     def add(self, key, amounts):
-        self.groups.setdefault(tuple(key.items()), Totals(self.aggregates)).add(amounts)
+        self.groups.setdefault(repr(rank(key)), (key, Totals(self.aggregates)))[1].add(amounts)
 
     def __iter__(self):
-        return (Record(key, **totals) for key, totals in self.groups.items())
+        return ({**key, **totals} for key, totals in self.groups.values())
 
 
 class OneGroup(Groups):
     def __init__(self, aggregates):
-        self.aggregates, self.groups = aggregates, {(): Totals(aggregates)}
+        self.aggregates, self.groups = aggregates, {repr(rank({})): ({}, Totals(aggregates))}
 
 
 class SortBuffer:
-    def __init__(self, *signs):
-        self.signs, self.rows = signs, []
+    def __init__(self, *orders):
+        self.orders, self.rows = orders, []
 
     def add(self, keys, record):
-        self.rows.append(([sign * key for sign, key in zip(self.signs, keys)], record))
+        self.rows.append((keys, record))
 
     def __iter__(self):
-        return (record for _, record in sorted(self.rows, key=lambda row: row[0]))
+        rows = self.rows
+        for at, order in reversed(list(enumerate(self.orders))):
+            is_descending = {"asc": False, "desc": True}[order]
+            rows = sorted(rows, key=lambda row: rank(row[0][at]), reverse=is_descending)
+        return (record for _, record in rows)
 
 
-class MakeRecords(ast.NodeTransformer):
-    def visit_Dict(self, node):
-        return ast.Call(ast.Name("Record", ast.Load()), [self.generic_visit(node)], [])
+STATES = {kind.__name__: kind for kind in (Totals, Groups, OneGroup, SortBuffer)}
+WORDS = ["asc", "desc", "count", "sum", "avg", "min", "max", "collect"]
 
 
-def run_printed(listing, source, names):
-    """Returns each output's records, how often each line's step ran, and how much was read."""
-    outputs, runs, taken = {name: [] for name in names}, Counter(), []
-
-    def read(_name):
-        for record in source:
-            taken.append(record)
-            yield Record(record)
-
-    counted = re.sub(r"(?m)^( *)(.*)  # line (\d+)$", r"\1runs[\3] += 1\n\1\2", listing)
-    tree = ast.fix_missing_locations(MakeRecords().visit(ast.parse(counted)))
-    exec(compile(tree, "listing", "exec"), {
-        **{kind.__name__: kind for kind in (Record, Totals, Groups, OneGroup, SortBuffer)},
-        "runs": runs, "read": read, "emit": lambda name, record: outputs[name].append(record),
-        "null": None, "coalesce": lambda a, b: b if a is None else a, "asc": 1, "desc": -1,
-        "count": len, "collect": list, "max": lambda values: max(values, default=None),
-    })
-    return outputs, runs, len(taken)
+class Break(Exception):
+    pass
 
 
-def fuse(command, source=()):
-    return subprocess.run(
-        [os.environ["PROGRAM"], command, "case.pipe"], check=True, text=True,
-        input="".join(json.dumps(record) + "\n" for record in source), stdout=subprocess.PIPE,
-    ).stdout
+class PrintedRun:
+    """Runs the printed loops. They don't show what follows a failure, so this stops at the first."""
+
+    def __init__(self, listing, case):
+        self.lines, self.input = listing.split("\n"), case.input
+        self.variables = {word: word for word in WORDS}
+        self.outputs = {name: [] for name in case.outputs}
+        self.runs, self.records_read, self.has_failed = Counter(), 0, False
+        try:
+            self.run_all(ast.parse(listing).body)
+        except Failure:
+            self.has_failed = True
+
+    def look_up(self, name):
+        found = self.variables[name]
+        return dict(found) if type(found) is Totals else found
+
+    def value(self, node):
+        return model.evaluate(node, self.look_up)
+
+    def read(self):
+        for line in self.input.split("\n")[:-1]:
+            self.records_read += 1
+            yield model.from_json(line)
+
+    def items(self, node):
+        if type(node) is ast.Name:
+            return self.variables[node.id]
+        return self.read() if node.func.id == "read" else of_kind(self.value(node), list)
+
+    def run_all(self, statements):
+        for statement in statements:
+            if origin := re.search(r"  # line (\d+)$", self.lines[statement.lineno - 1]):
+                self.runs[int(origin[1])] += 1
+            getattr(self, f"run_{type(statement).__name__.lower()}")(statement)
+
+    def run_assign(self, node):
+        name = node.targets[0].id
+        if type(node.value) is ast.Call and node.value.func.id in STATES:
+            self.variables[name] = STATES[node.value.func.id](*map(self.value, node.value.args))
+        elif re.fullmatch(r"r\d+", name):
+            self.variables[name] = of_kind(self.value(node.value), dict)
+        else:
+            self.variables[name] = self.value(node.value)
+
+    def run_augassign(self, node):
+        self.variables[node.target.id] = self.value(ast.BinOp(node.target, node.op, node.value))
+
+    def run_if(self, node):
+        test = self.value(node.test)
+        self.run_all(node.body if test is not None and of_kind(test, bool) else node.orelse)
+
+    def run_for(self, node):
+        try:
+            for self.variables[node.target.id] in self.items(node.iter):
+                self.run_all(node.body)
+        except Break:
+            pass
+
+    def run_break(self, _node):
+        raise Break
+
+    def run_expr(self, node):
+        function, arguments = node.value.func, list(map(self.value, node.value.args))
+        if type(function) is ast.Attribute:
+            getattr(self.variables[function.value.id], function.attr)(*arguments)
+        else:
+            assert function.id == "emit"
+            self.outputs[arguments[0]].append(arguments[1])
+
+
+def fuse(command, case):
+    is_failure = command != "compile" and any(s.failed_on is not None for s in case.outputs.values())
+    done = subprocess.run(
+        [os.environ["PROGRAM"], command, "case.pipe"],
+        input=case.input, capture_output=True, encoding="utf-8",
+    )
+    assert done.returncode == int(is_failure), done.stderr
+    return done.stdout
 
 
 def as_printed(outputs):
     text = ""
     for name, rows in outputs.items():
         text += f"# {name}\n" if len(outputs) > 1 else ""
-        text += "".join(json.dumps(row, separators=(",", ":")) + "\n" for row in rows)
+        text += "".join(to_json(row) + "\n" for row in rows)
     return text
 
 
-def check(pipeline, source, expected):
-    with open("case.pipe", "w") as file:
-        file.write(pipeline)
-    assert fuse("run", source) == as_printed(expected), "run differs from the model"
+def check(case):
+    with open("case.pipe", "w", encoding="utf-8") as file:
+        file.write(case.pipeline)
+    expected = {name: stream.records for name, stream in case.outputs.items()}
+    assert fuse("run", case) == as_printed(expected), "run differs from the model"
 
-    listing, explanation = re.split(r"\n(?=\d+ steps? became)", fuse("compile"))
-    outputs, runs, records_read = run_printed(listing, source, expected)
-    assert as_printed(outputs) == as_printed(expected), "the printed loops differ from the model"
+    listing, explanation = re.split(r"\n(?=\d+ steps? became)", fuse("compile", case))
     buffers = re.findall(r"(?m)^(\w+) = (?:SortBuffer|Groups|OneGroup)", listing)
     explained = re.findall(r"(?m)^Buffer (\w+)", explanation)
     assert sorted(buffers) == sorted(explained), "a buffer isn't explained"
 
-    comparison = fuse("compare", source)
-    assert f"read {records_read} of" in comparison, "the printed loops read another amount"
+    printed = PrintedRun(listing, case)
+    is_failure = any(stream.failed_on is not None for stream in case.outputs.values())
+    assert printed.has_failed == is_failure, "only one of the printed loops and the model fails"
+    if is_failure and len(expected) > 1:
+        # The failure stopped every output here, so try each in a pipeline of its own.
+        for name, steps in case.chains.items():
+            pipeline = f"source s0 output {name} = s0" + "".join(f"\n| {step_text(s)}" for s in steps)
+            check(case._replace(pipeline=pipeline, outputs={name: case.outputs[name]}))
+        return
+    assert as_printed(printed.outputs) == as_printed(expected), "the printed loops differ"
+
+    comparison = fuse("compare", case)
+    assert f"read {printed.records_read} of" in comparison, "the printed loops read another amount"
     steps = re.findall(r"(?m)^ *(\d+)  .* (\d+) +(\d+) +\d+ +\d+$", comparison)
-    assert len(steps) == pipeline.count("|")
+    assert len(steps) == case.pipeline.count("|")
     for line, plain_in, fused_in in steps:
-        assert runs[int(line)] == int(fused_in) <= int(plain_in), f"line {line} ran too often"
+        assert printed.runs[int(line)] == int(fused_in) <= int(plain_in), f"line {line}'s count"
 
 
-for seed in range(600):
-    case = random_case(random.Random(seed))
-    try:
-        check(*case)
-    except Exception:
-        print(f"seed {seed}:\n{case[0]}\n{case[1]}")
-        raise
+for make_case, count in [(whole_number_case, 600), (mixed_case, 1500)]:
+    for seed in range(count):
+        case = make_case(seed)
+        try:
+            check(case)
+        except Exception:
+            print(f"{make_case.__name__}({seed}):\n{case.pipeline}\n{case.input}")
+            raise
