@@ -103,6 +103,7 @@ pub fn Expression.text(self, style: Style = :pipeline) -> Text {
     :constant(value) => value.json()
     :current => if style is :loops(record) { record } else { "it" }
     :field(:current, name) if style is :pipeline and is_plain_name(name) => name
+    :field(:constant(:number(number)), name) => "({number}).{name}"  // Or the dot is a point.
     :field(owner, name) => "{owner.text_at(:atom, style)}.{name}"
     :index(owner, key) => "{owner.text_at(:atom, style)}[{key.text(style)}]"
     :negative(inner) => "-{inner.text_at(:negative, style)}"

@@ -14,6 +14,7 @@ test "an expression is printed as it was written" {
   text = each(
     `a.b.c + d["e f"][0] * -2.5`,
     `a - (b - c) - d % (e / f)`,
+    `(1).5 + (2).a`,
     `not (a or b) and not c == null or (d < e) == true`,
     `"x\n\"" if a else (b if c else d) if e else it.if`,
     `{**it, id, "a b": [1, len(order)], nothing: {}, name: user.name}`,
