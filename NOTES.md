@@ -14,8 +14,8 @@
 1. Each output of the fused program has exactly the records of the plain one, in the same order.
 2. A limit stops only its own branch. No output gets fewer records because of another output.
 3. A step that several outputs use is computed once per record.
-4. Records are held only for a sort or a group that some output needs, and each such buffer is
-   explained.
+4. Between steps, records are held only for a sort or a group that some output needs, and each such
+   buffer is explained. Outputs aren't buffers, and `run` holds all of their records until it ends.
 5. The loop program that's printed is the one that was run and compared.
 6. A failure is never hidden: an output that's cut short says so, and the exit code isn't 0.
 

@@ -1,7 +1,8 @@
 # fuse
 
 A compiler for record pipelines. You write readable chains of steps, each of which would build a
-full list. It fuses them into a few loops, and holds records only for a sort or a group.
+full list. It fuses them into a few loops, which keep a list between steps only for a sort or a
+group. The outputs are held too: `run` keeps all of their records in memory until it ends.
 
     stet build -o tmp/fuse
 
@@ -14,6 +15,10 @@ full list. It fuses them into a few loops, and holds records only for a sort or 
   same. For each step it counts the records that went **in**, and those **kept** in a list.
 - `run` prints the fused program's outputs once it ends. Several outputs each get a `# name` line,
   and a single one is plain JSON Lines. It stops reading as soon as no output needs more.
+
+So `run` needs memory for its outputs as well as its buffers, and "no buffer" from `compile` is only
+about the lists between steps. A lone `filter` that passed 1,000,000 orders (148 MB) took 1.2 GB,
+where a `group` of them took 13 MB. `compare` also holds the input, and every plain list.
 
 Records are JSON Lines, from a file or standard input. The exit code is 1 if a step failed on a
 record, 2 for a mistake in the command, the pipeline or the records, and 3 if the versions differ.

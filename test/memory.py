@@ -1,0 +1,66 @@
+#!/usr/bin/env python3
+"""Measures the memory that `run` takes in the built program, $PROGRAM, to check that it holds
+records only in sorts, groups and outputs. The counts that `compare` prints are the steps' own."""
+import os
+import subprocess
+import sys
+
+RECORDS = 400_000
+
+# Holding the records takes over ten times this.
+MARGIN_MB = 8
+
+HUNDRED = list(range(100))
+
+# Each pipeline, which has to read or make all of its records, and the lines that it prints.
+FLAT = {
+    "steps that don't wait": (2, """
+        output a = s | filter id >= 0 | flatten items as item | map {id, item} | skip 1
+          | running {n: count(), s: sum(item), a: avg(item), lo: min(it), hi: max(it)}
+          | limit 9999999 | filter n < 3"""),
+    "a shared step, with a branch that's full and one that has failed": (7, """
+        shared = s | map {id, note}
+        output full = shared | limit 1
+        output failed = shared | filter 1 / (id - 1) > 0 | sort by id
+        output open = shared | filter id < 3"""),
+    "a group, which holds only its keys and totals": (10, """
+        output a = s | group by k: id % 10 {n: count(), s: sum(id), a: avg(id), hi: max(it)}"""),
+    "a sort that only a few records reach": (3, "output a = s | filter id < 3 | sort by id"),
+    "a sort and a group that no output needs": (5, """
+        unused = s | sort by id
+        output blocked = s | group by id {all: collect(it)} | limit 0
+        output open = s | filter id < 3"""),
+    "a million records that are made in the loop over a buffer": (1, f"""
+        output a = s | group {{n: count()}}
+          | flatten {HUNDRED} as x | flatten {HUNDRED} as y | flatten {HUNDRED} as z
+          | filter x + y + z == 0"""),
+}
+
+# These show that the measure would notice.
+GROWING = {
+    "a sort": (1, "output a = s | sort by id | limit 1"),
+    "a group that collects": (1, "output a = s | group {all: collect(it)} | map {n: len(all)}"),
+}
+
+
+def peak_mb(line_count, statements):
+    with open("case.pipe", "w") as file:
+        file.write(f"source s {statements}")
+    command = [os.environ["PROGRAM"], "run", "case.pipe", "records.jsonl"]
+    with subprocess.Popen(command, stdout=subprocess.PIPE, stderr=subprocess.DEVNULL) as child:
+        assert len(child.stdout.readlines()) == line_count, statements
+        usage = os.wait4(child.pid, 0)[2]
+    return usage.ru_maxrss / (2**20 if sys.platform == "darwin" else 2**10)
+
+
+with open("records.jsonl", "w") as records:
+    for number in range(RECORDS):
+        records.write(f'{{"id":{number},"note":"order number {number}","items":[1,2.5]}}\n')
+
+# A child's peak is never below this script's own size, so that's part of the baseline.
+baseline = peak_mb(1, "output a = s | limit 1")
+for cases, should_grow in [(FLAT, False), (GROWING, True)]:
+    for title, case in cases.items():
+        extra = peak_mb(*case) - baseline
+        print(f"{extra:6.1f} MB more for {title}")
+        assert extra > 10 * MARGIN_MB if should_grow else extra < MARGIN_MB, title
