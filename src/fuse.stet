@@ -22,6 +22,22 @@ pub spec fn delivers(node: Node, input: Flow, goal: Goal) -> Bool {
   }
 }
 
+// Something that a node stands for: an output by its position, or a written step by its id.
+pub spec type Part = output(Int) | step(Int)
+
+// How many nodes in the tree stand for a part.
+pub spec fn places_in(body: [Node], part: Part) -> Int { body.sum(node => places(node, part)) }
+
+pub spec fn places(node: Node, part: Part) -> Int {
+  claim result >= 0
+
+  match node {
+    :output(at) => if part == :output(at) { 1 } else { 0 }
+    :stage(stage) =>
+      (if part == :step(stage.id) { 1 } else { 0 }) + stage.body.sum(inner => places(inner, part))
+  }
+}
+
 // Whether no step is done twice on the same input, anywhere in the tree.
 pub spec fn repeats_nothing(body: [Node]) -> Bool {
   (every i in 0..body.size {
@@ -40,9 +56,12 @@ spec fn do_the_same(a: Node, b: Node) -> Bool {
 pub fn fuse(pipeline: Pipeline) -> List<Node> {
   claim every source: Flow { all_deliver(result, source, goal_for(pipeline, source)) }
   claim repeats_nothing(result)
+  claim every at in 0..pipeline.outputs.size { places_in(result, :output(at)) >= 1 }
 
   var body = List<Node>()
   for at, output in pipeline.outputs {
+    invariant every done in 0..at { places_in(body, :output(done)) >= 1 }
+
     add_branch(edit body, route_to(pipeline, output.stream), at)
   }
 
@@ -105,6 +124,10 @@ fn add_branch(edit body: List<Node>, route: [Link], output: Size) {
   }
 
   claim if repeats_nothing(old body) { repeats_nothing(body) }
+  claim every at: Size {
+    places_in(body, :output(at))
+      == places_in(old body, :output(at)) + if at == output { 1 } else { 0 }
+  }
 
   [link, ..] = route else return body.push(:output(output))
   for edit node in body {

@@ -1,5 +1,5 @@
 // Runs a fused program. Each record goes as far down the tree as it can before the next is read.
-import ./fuse
+import ./fuse { Part }
 import ./meaning { Flow, Goal, copies_of, ended, flow_of, goal_for, passed_on, whole }
 import ./operator { Copies, Fault, Operator, Stream }
 import ./pipeline { Pipeline, StreamId }
@@ -19,6 +19,8 @@ pub data Usage { given: Int = 0, held: Size = 0 }
 pub data Run { outputs: List<Stream>, records_read: Int, usage: Map<StreamId, Usage> }
 
 pub type Machine { body: List<Node>, output_count: Size, records_read: Int = 0 }
+  // Every output has a place in the fused program.
+  claim every at in 0..@output_count { places_in(@body, :output(at)) >= 1 }
 
 pub fn run(pipeline: Pipeline, records: [Record]) -> Run {
   spec goal = goal_for(pipeline, whole(records))
@@ -52,11 +54,25 @@ pub fn Machine.feed(edit self, record: Record) {
 pub fn Machine.finish(take self) -> Run {
   var results = Results {}
   finish_all(take @body, none, edit results)
-  outputs = List.filled_by(@output_count, at => {
-    results.streams.get(at) else panic("every output is in the tree")
-  })
-
+  outputs = results.outputs(@output_count)
   Run { outputs, records_read: @records_read, usage: results.usage }
+}
+
+// How many nodes in the tree stand for a part.
+spec fn places_in(body: [Node], part: Part) -> Int { body.sum(node => places(node, part)) }
+
+spec fn places(node: Node, part: Part) -> Int {
+  claim result >= 0
+
+  match node {
+    :output(at, _) => if part == :output(at) { 1 } else { 0 }
+    :stage(stage) =>
+      (if part == :step(stage.id) { 1 } else { 0 }) + stage.body.sum(inner => places(inner, part))
+  }
+}
+
+spec fn has_same_parts(before: [Node], after: [Node]) -> Bool {
+  every part: Part { places_in(after, part) == places_in(before, part) }
 }
 
 // Whether each output and step below will end up as the goal has it, if `rest` is all that the
@@ -98,6 +114,8 @@ fn start(plan: [fuse.Node]) -> List<Node> {
     if fuse.all_deliver(plan, source, goal) { all_deliver(result, source, goal) }
   }
 
+  claim every part: Part { places_in(result, part) == fuse.places_in(plan, part) }
+
   plan.map(node => start_node(node))
 }
 
@@ -105,6 +123,8 @@ fn start_node(plan: fuse.Node) -> Node {
   claim every source: Flow, goal: Goal {
     if fuse.delivers(plan, source, goal) { delivers(result, source, goal) }
   }
+
+  claim every part: Part { places(result, part) == fuse.places(plan, part) }
 
   match plan {
     :output(output) => :output(output, [])
@@ -167,6 +187,7 @@ spec fn is_partway(before: [Node], records: [Record], taken: Int, after: [Node])
 
 fn feed_all(edit body: List<Node>, record: Record) {
   claim has_taken(old body, [record], body)
+  claim has_same_parts(old body, body)
 
   for edit node in body { node.feed(record) }
 }
@@ -175,6 +196,8 @@ fn Node.feed(edit self, record: Record) {
   claim every rest: Flow, goal: Goal {
     if delivers(old self, rest.after([record]), goal) { delivers(self, rest, goal) }
   }
+
+  claim every part: Part { places(self, part) == places(old self, part) }
 
   match edit self {
     :output(_, records) => records.push(record)
@@ -188,6 +211,8 @@ fn Stage.feed(edit self, record: Record) {
   claim every rest: Flow, goal: Goal {
     if (old self).delivers(rest.after([record]), goal) { @delivers(rest, goal) }
   }
+
+  claim @id == old @id and has_same_parts(old @body, @body)
 
   @given += 1
   match @operator.accept(record) {
@@ -205,6 +230,7 @@ fn Stage.feed(edit self, record: Record) {
 
 fn feed_copies(edit body: List<Node>, copies: Copies) {
   claim has_taken(old body, copies_of(copies, copies.items.value), body)
+  claim has_same_parts(old body, body)
 
   for at, item in copies.items.value {
     invariant is_partway(old body, copies_of(copies, copies.items.value), at, body)
@@ -216,6 +242,7 @@ fn feed_copies(edit body: List<Node>, copies: Copies) {
 
 fn feed_records(edit body: List<Node>, records: [Record]) {
   claim has_taken(old body, records, body)
+  claim has_same_parts(old body, body)
 
   for at, record in records {
     invariant is_partway(old body, records, at, body)
@@ -227,6 +254,12 @@ fn feed_records(edit body: List<Node>, records: [Record]) {
 
 // What the finished nodes have left: streams by the output's position, and usage by the stage's id.
 type Results { streams: Map<Size, Stream> = Map(), usage: Map<StreamId, Usage> = Map() }
+
+fn Results.outputs(self, count: Size) -> List<Stream> {
+  proved require every at in 0..count { @streams.has(at) }
+
+  List.filled_by(count, at => @streams[at])
+}
 
 spec fn Results.are_right(self, goal: Goal) -> Bool {
   (every at, stream in @streams { goal.wants(at, flow_of(stream)) })
@@ -242,6 +275,11 @@ spec fn stays_right(body: [Node], fault: Fault?, before: Results, after: Results
 // `fault` is what ended the body's input early, if anything did.
 fn finish_all(take body: List<Node>, fault: Fault?, edit results: Results) {
   claim stays_right(old body, fault, old results, results)
+  claim every at: Size {
+    if (old results).streams.has(at) or places_in(old body, :output(at)) > 0 {
+      results.streams.has(at)
+    }
+  }
 
   for node in take body { finish_node(node, fault, edit results) }
 }
@@ -250,6 +288,12 @@ fn finish_node(take node: Node, fault: Fault?, edit results: Results) {
   claim every goal: Goal {
     if delivers(old node, ended(fault), goal) and (old results).are_right(goal) {
       results.are_right(goal)
+    }
+  }
+
+  claim every at: Size {
+    if (old results).streams.has(at) or places(old node, :output(at)) > 0 {
+      results.streams.has(at)
     }
   }
 
