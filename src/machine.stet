@@ -18,19 +18,36 @@ pub data Usage { given: Int = 0, held: Size = 0 }
 // `outputs` is in the order of the pipeline's outputs.
 pub data Run { outputs: List<Stream>, records_read: Int, usage: Map<StreamId, Usage> }
 
-pub type Machine { body: List<Node>, output_count: Size, records_read: Int = 0 }
+// Whether each output is what the pipeline means for this source, and no step was given more
+// records than its input has.
+pub spec fn Run.is_right(self, pipeline: Pipeline, source: Flow) -> Bool {
+  goal = goal_for(pipeline, source)
+  @outputs.size == pipeline.outputs.size
+    and (every at, stream in @outputs { goal.wants(at, flow_of(stream)) })
+    and every id, usage in @usage { goal.allows(id, usage.given) }
+}
+
+pub type Machine {
+  body: List<Node>,
+  output_count: Size,
+  records_read: Int = 0,
+  pub readonly pipeline: ProofOnly<Pipeline>,
+  pub readonly fed: ProofOnly<List<Record>> = proof_only([]),
+}
   // Every output has a place in the fused program.
+  claim @output_count == @pipeline.outputs.size
   claim every at in 0..@output_count { places_in(@body, :output(at)) >= 1 }
+  // Whatever is fed from here on, each output will be right for all that was fed.
+  claim every rest: Flow {
+    all_deliver(@body, rest, goal_for(@pipeline, rest.after(@fed)))
+  }
 
 pub fn run(pipeline: Pipeline, records: [Record]) -> Run {
-  spec goal = goal_for(pipeline, whole(records))
-  claim result.outputs.size == pipeline.outputs.size
-  claim every at, stream in result.outputs { goal.wants(at, flow_of(stream)) }
-  claim every id, usage in result.usage { goal.allows(id, usage.given) }
+  claim result.is_right(pipeline, whole(records))
 
   var machine = Machine(pipeline)
   for at, record in records {
-    invariant all_deliver(machine.body, whole(records[at..]), goal)
+    invariant machine.pipeline == pipeline and machine.fed == records[..at]
 
     if not machine.wants_more() { break }
     machine.feed(record)
@@ -40,18 +57,45 @@ pub fn run(pipeline: Pipeline, records: [Record]) -> Run {
 }
 
 pub fn Machine.new(pipeline: Pipeline) -> Machine {
-  Machine { body: start(fuse.fuse(pipeline)), output_count: pipeline.outputs.size }
+  claim result.pipeline == pipeline and result.fed.is_empty()
+
+  Machine {
+    body: start(fuse.fuse(pipeline)),
+    output_count: pipeline.outputs.size,
+    pipeline: proof_only(pipeline),
+  }
 }
 
 pub fn Machine.wants_more(self) -> Bool { is_any_open(@body) }
 
 pub fn Machine.feed(edit self, record: Record) {
+  claim @pipeline == old @pipeline and @fed == old @fed + [record]
+
   @records_read += 1
   feed_all(edit @body, record)
+  @fed = proof_only(@fed + [record])
 }
 
 // Ends the source, and runs the loop over each buffer.
 pub fn Machine.finish(take self) -> Run {
+  // Once the machine wants no more, the records that it wasn't fed would have changed nothing.
+  claim every source: Flow {
+    if source == whole(old @fed)
+        or (not (old self).wants_more() and (old @fed).is_prefix_of(source.records)) {
+      result.is_right(old @pipeline, source)
+    }
+  }
+
+  prove every source: Flow {
+    if @fed.is_prefix_of(source.records) {
+      all_deliver(
+        @body,
+        Flow { ..source, records: source.records[@fed.size..] },
+        goal_for(@pipeline, source),
+      )
+    }
+  }
+
   var results = Results {}
   finish_all(take @body, none, edit results)
   outputs = results.outputs(@output_count)

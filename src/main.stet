@@ -6,7 +6,8 @@ import ./compare { Comparison }
 import ./explain
 import ./fuse
 import ./listing
-import ./machine { Machine }
+import ./machine { Machine, Run }
+import ./meaning { whole }
 import ./operator { Stream }
 import ./parser
 import ./pipeline { Output, Pipeline }
@@ -77,7 +78,18 @@ fn only_output(pipeline: Pipeline, name: Str) -> Pipeline {
   Pipeline { ..pipeline, outputs: [output] }
 }
 
-type RecordReader { reader: io.Reader, name: Text, line_number: Int = 0 }
+type RecordReader {
+  reader: io.Reader,
+  name: Text,
+  line_number: Int = 0,
+  given: ProofOnly<List<Record>> = proof_only([]),
+  has_ended: ProofOnly<Bool> = proof_only(false),
+}
+
+// Whether these could be all of the input's records, as far as it has been read.
+spec fn RecordReader.may_hold(self, records: [Record]) -> Bool {
+  if @has_ended { @given == records } else { @given.is_prefix_of(records) }
+}
 
 fn RecordReader.new(file: cli.File?) -> RecordReader {
   RecordReader {
@@ -87,14 +99,23 @@ fn RecordReader.new(file: cli.File?) -> RecordReader {
 }
 
 fn RecordReader.next(edit self) -> Record? {
+  claim if succeeds {
+    @has_ended == (result is none)
+      and @given == if result is some(record) { old @given + [record] } else { old @given }
+  }
+
   while @reader.read_line() is some(line) {
     @line_number += 1
     if line.trim().is_empty() { continue }
-    return Record.parse(line) catch e {
+    record = Record.parse(line) catch e {
       fail Refusal { message: "{@name}:{@line_number}: {e.reason}" }
     }
+
+    (@given, @has_ended) = (proof_only(@given + [record]), proof_only(false))
+    return record
   }
 
+  @has_ended = proof_only(true)
   none
 }
 
@@ -121,18 +142,49 @@ fn compare_versions(pipeline: Pipeline, file: cli.File?) -> u8 {
 }
 
 fn run(pipeline: Pipeline, file: cli.File?) -> u8 {
-  var source = RecordReader(file), fused = Machine(pipeline)
-  while fused.wants_more() and source.next() is some(record) { fused.feed(record) }
-  streams = fused.finish().outputs
+  // It prints the outputs of one proved run, and its exit code is that of their faults.
+  claim run_while_reading.calls.size <= 1 and print_outputs.calls.size <= 1
+  claim if succeeds {
+    any run_while_reading(given, _) returned fused {
+      given == pipeline
+        and print_outputs(pipeline.outputs, fused.outputs) returned _
+        and (result == 0) == fused.outputs.all(stream => stream.fault is none)
+    }
+  }
 
+  claim never uses RecordReader.next except [run_while_reading]
+
+  var source = RecordReader(file)
+  fused = run_while_reading(pipeline, edit source)
+  print_outputs(pipeline.outputs, fused.outputs)
+  report_faults(pipeline.outputs, fused.outputs)
+}
+
+fn run_while_reading(pipeline: Pipeline, edit source: RecordReader) -> Run {
+  proved require source.given.is_empty() and not source.has_ended
+
+  // The outputs are right for the whole input, whatever is in the part that wasn't read.
+  claim every records: List<Record> {
+    if succeeds and source.may_hold(records) { result.is_right(pipeline, whole(records)) }
+  }
+
+  var fused = Machine(pipeline)
+  while fused.wants_more() and source.next() is some(record) {
+    invariant fused.pipeline == pipeline and fused.fed == source.given
+
+    fused.feed(record)
+  }
+
+  fused.finish()
+}
+
+fn print_outputs(outputs: [Output], streams: [Stream]) {
   io.with_stdout(
     add => for at, stream in streams {
-      if streams.size > 1 { add("# {pipeline.outputs[at].name}\n") }
+      if streams.size > 1 { add("# {outputs[at].name}\n") }
       for record in stream.records { add("{record.json()}\n") }
     }
   )
-
-  report_faults(pipeline.outputs, streams)
 }
 
 // Says which outputs were cut short, and returns the exit code.
