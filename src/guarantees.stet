@@ -34,6 +34,21 @@ pub proof fn no_branch_harms_another(
   later_steps_change_nothing(small, large, small.outputs[in_small].stream, whole(records))
 }
 
+// `run --output` gives the one output that has this name, just as a run of all the outputs does.
+pub proof fn one_output_is_unchanged(pipeline: Pipeline, name: Str, records: [Record]) {
+  claim if pipeline.with_only(name) is some(only)
+      and machine.run(only, records) returns alone
+      and machine.run(pipeline, records) returns together {
+    any at, output in pipeline.outputs {
+      output.name == name and only.outputs == [output] and alone.outputs == [together.outputs[at]]
+    }
+  }
+
+  if pipeline.with_only(name) is some(only) {
+    later_steps_change_nothing(only, pipeline, only.outputs[0].stream, whole(records))
+  }
+}
+
 proof fn later_steps_change_nothing(small: Pipeline, large: Pipeline, id: Size, source: Flow) {
   require small.steps.is_prefix_of(large.steps), id <= small.steps.size
   decreases id

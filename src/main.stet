@@ -49,6 +49,14 @@ fn main() -> u8 {
 }
 
 fn execute(command: Command) -> u8 {
+  // `run` gets the pipeline that was read, and it's cut down only for the output that was asked
+  // for.
+  claim before run(given, _) {
+    command is :run(_, _, options) and any read_pipeline(_) returned written {
+      if options.output is some(name) { written.with_only(name) == given } else { written == given }
+    }
+  }
+
   match command {
     :compile(file) => compile(read_pipeline(file))
     :compare(file, records) => compare_versions(read_pipeline(file), records)
@@ -70,12 +78,10 @@ fn read_pipeline(file: cli.File) -> Pipeline {
 }
 
 fn only_output(pipeline: Pipeline, name: Str) -> Pipeline {
-  output = pipeline.outputs.first_where(output => output.name == name) else {
+  pipeline.with_only(name) else {
     names = pipeline.outputs.map(output => output.name).join(", ")
     fail Refusal { message: "fuse: there's no output \"{name}\", only {names}" }
   }
-
-  Pipeline { ..pipeline, outputs: [output] }
 }
 
 type RecordReader {

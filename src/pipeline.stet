@@ -33,6 +33,14 @@ pub data Pipeline { source: Text, steps: List<WrittenStep>, outputs: List<Output
   where every at, written in steps { written.input <= at },
     every output in outputs { output.stream <= steps.size }
 
+// The same pipeline with just one of its outputs, or none if it has no output of that name.
+pub fn Pipeline.with_only(self, name: Str) -> Pipeline? {
+  claim (result is not none) == @outputs.any(output => output.name == name)
+
+  output = try @outputs.first_where(output => output.name == name)
+  Pipeline { ..self, outputs: [output] }
+}
+
 // The height of the tallest expression whose value goes into the step's records.
 pub fn Step.height(self) -> Int {
   heights: List<Int> = match self {
