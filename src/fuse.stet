@@ -57,18 +57,100 @@ pub fn fuse(pipeline: Pipeline) -> List<Node> {
   claim every source: Flow { all_deliver(result, source, goal_for(pipeline, source)) }
   claim repeats_nothing(result)
   claim every at in 0..pipeline.outputs.size { places_in(result, :output(at)) >= 1 }
+  claim every id: StreamId { places_in(result, :step(id)) <= 1 }
 
   var body = List<Node>()
   for at, output in pipeline.outputs {
+    invariant all_follow(body, pipeline, [])
     invariant every done in 0..at { places_in(body, :output(done)) >= 1 }
 
     add_branch(edit body, route_to(pipeline, output.stream), at)
+  }
+
+  prove every id: StreamId { places_in(body, :step(id)) <= 1 } by {
+    has_one_place(body, pipeline, [], id)
   }
 
   body
 }
 
 pub data Link { id: StreamId, step: Step }
+
+// A list of steps of any length.
+spec data Chain { steps: List<Step> }
+
+// The steps that were written between the source and a stream.
+spec fn chain_to(pipeline: Pipeline, id: Int) -> [Step] {
+  decreases id
+
+  if id <= 0 or id > pipeline.steps.size { return [] }
+  written = pipeline.steps[id - 1]
+  chain_to(pipeline, written.input) + [written.step]
+}
+
+// Whether each stage is where its written step belongs, in a body that comes after these steps.
+spec fn all_follow(body: [Node], pipeline: Pipeline, above: [Step]) -> Bool {
+  every node in body {
+    if node is :stage(stage) {
+      chain_to(pipeline, stage.id) == above + [stage.step]
+        and all_follow(stage.body, pipeline, above + [stage.step])
+    }
+  }
+}
+
+spec fn route_follows(route: [Link], pipeline: Pipeline, above: [Step]) -> Bool {
+  if route.size == 0 { return true }
+  chain_to(pipeline, route[0].id) == above + [route[0].step]
+    and route_follows(route[1..], pipeline, above + [route[0].step])
+}
+
+proof fn still_follows(route: [Link], link: Link, pipeline: Pipeline, above: [Step]) {
+  require route_follows(route, pipeline, above)
+  require chain_to(pipeline, link.id) == above + route.map(each => each.step) + [link.step]
+  claim route_follows(route + [link], pipeline, above)
+
+  if route.size > 0 {
+    still_follows(route[1..], link, pipeline, above + [route[0].step])
+  }
+}
+
+// A step's chain says which stage to enter at each level, so it leads to just one place.
+proof fn has_one_place(body: [Node], pipeline: Pipeline, above: [Step], id: Int) {
+  require all_follow(body, pipeline, above), repeats_nothing(body)
+  claim places_in(body, :step(id)) <= 1
+  claim if places_in(body, :step(id)) > 0 {
+    above.is_prefix_of(chain_to(pipeline, id)) and above.size < chain_to(pipeline, id).size
+  }
+
+  prove every node in body {
+    if places(node, :step(id)) > 0 {
+      places(node, :step(id)) == 1
+        and node is :stage(stage)
+        and (above + [stage.step]).is_prefix_of(chain_to(pipeline, id))
+    }
+  } by {
+    if node is :stage(stage) {
+      has_one_place(stage.body, pipeline, above + [stage.step], id)
+    }
+  }
+
+  prove every i in 0..body.size {
+    every j in 0..i {
+      places(body[i], :step(id)) == 0 or places(body[j], :step(id)) == 0
+    }
+  }
+
+  sums_to_one_at_most(body, :step(id))
+}
+
+proof fn sums_to_one_at_most(body: [Node], part: Part) {
+  require every node in body { places(node, part) <= 1 }
+  require every i in 0..body.size {
+    every j in 0..i { places(body[i], part) == 0 or places(body[j], part) == 0 }
+  }
+
+  claim places_in(body, part) <= 1
+}
 
 spec fn along(route: [Link], input: Flow) -> Flow {
   if route.size == 0 { input } else { along(route[1..], through(route[0].step, input)) }
@@ -101,6 +183,8 @@ spec fn leads_to(route: [Link], pipeline: Pipeline, stream: Int, source: Flow) -
 pub fn route_to(pipeline: Pipeline, stream: StreamId) -> List<Link> {
   require stream <= pipeline.steps.size
   claim every source: Flow { leads_to(result, pipeline, stream, source) }
+  claim route_follows(result, pipeline, [])
+  claim result.map(link => link.step) == chain_to(pipeline, stream)
 
   if stream == 0 { return [] }
   written = pipeline.steps[stream - 1]
@@ -110,6 +194,7 @@ pub fn route_to(pipeline: Pipeline, stream: StreamId) -> List<Link> {
     one_step_further(route, link, source, goal_for(pipeline, source))
   }
 
+  proof still_follows(route, link, pipeline, [])
   route.push(link)
   route
 }
@@ -123,6 +208,12 @@ fn add_branch(edit body: List<Node>, route: [Link], output: Size) {
     }
   }
 
+  claim every pipeline: Pipeline, above: Chain {
+    if all_follow(old body, pipeline, above.steps) and route_follows(route, pipeline, above.steps) {
+      all_follow(body, pipeline, above.steps)
+    }
+  }
+
   claim if repeats_nothing(old body) { repeats_nothing(body) }
   claim every at: Size {
     places_in(body, :output(at))
@@ -130,6 +221,13 @@ fn add_branch(edit body: List<Node>, route: [Link], output: Size) {
   }
 
   [link, ..] = route else return body.push(:output(output))
+  prove every pipeline: Pipeline, above: Chain {
+    below = Chain { steps: above.steps + [link.step] }
+    if route_follows(route, pipeline, above.steps) {
+      route_follows(route[1..], pipeline, below.steps)
+    }
+  }
+
   for edit node in body {
     if edit node is :stage(stage) and stage.step == link.step {
       return add_branch(edit stage.body, route[1..], output)
