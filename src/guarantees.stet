@@ -1,7 +1,7 @@
 // The spec's promises, in terms of the two versions that the commands run.
 import ./machine
 import ./meaning { Flow, passed_on, stream_in, through, whole }
-import ./pipeline { Pipeline }
+import ./pipeline { Pipeline, StreamId }
 import ./plain
 import ./value { Record }
 
@@ -11,6 +11,16 @@ pub proof fn versions_agree(pipeline: Pipeline, records: [Record], at: Size) {
   claim if machine.run(pipeline, records) returns fused
       and plain.run(pipeline, records) returns streams {
     fused.outputs[at] == streams[pipeline.outputs[at].stream]
+  }
+}
+
+// A step's count, which is how often it ran, is at most the number of records in its input, however
+// many outputs use it.
+pub proof fn once_per_record(pipeline: Pipeline, records: [Record], id: StreamId) {
+  require 1 <= id <= pipeline.steps.size
+  claim if machine.run(pipeline, records) returns fused
+      and plain.run(pipeline, records) returns streams {
+    machine.count_for(fused.usage, id) <= streams[pipeline.steps[id - 1].input].records.size
   }
 }
 

@@ -1,7 +1,8 @@
 // Runs a fused program. Each record goes as far down the tree as it can before the next is read.
+import ./evaluate
 import ./fuse { Part }
 import ./meaning { Flow, Goal, copies_of, ended, flow_of, goal_for, passed_on, whole }
-import ./operator { Copies, Fault, Operator, Stream }
+import ./operator { Copies, Effect, Fault, Operator, Stream }
 import ./pipeline { Pipeline, StreamId }
 import ./value { Record }
 
@@ -27,6 +28,11 @@ pub spec fn Run.is_right(self, pipeline: Pipeline, source: Flow) -> Bool {
     and every id, usage in @usage { goal.allows(id, usage.given) }
 }
 
+// The count that `compare` prints for a step.
+pub spec fn count_for(usage: Map<StreamId, Usage>, id: StreamId) -> Int {
+  if usage.get(id) is some(used) { used.given } else { 0 }
+}
+
 pub type Machine {
   body: List<Node>,
   output_count: Size,
@@ -37,6 +43,7 @@ pub type Machine {
   // Every output has a place in the fused program.
   claim @output_count == @pipeline.outputs.size
   claim every at in 0..@output_count { places_in(@body, :output(at)) >= 1 }
+  claim every id: StreamId { places_in(@body, :step(id)) <= 1 }
   // Whatever is fed from here on, each output will be right for all that was fed.
   claim every rest: Flow {
     all_deliver(@body, rest, goal_for(@pipeline, rest.after(@fed)))
@@ -45,9 +52,15 @@ pub type Machine {
 pub fn run(pipeline: Pipeline, records: [Record]) -> Run {
   claim result.is_right(pipeline, whole(records))
 
+  // Each step's count is the number of times that it really ran, and it has no other way to run.
+  claim every id: StreamId { count_for(result.usage, id) == run_step(id).calls.size }
+  claim never uses Operator.accept except [run_step]
+  claim never uses evaluate.evaluate except [run_step]
+
   var machine = Machine(pipeline)
   for at, record in records {
     invariant machine.pipeline == pipeline and machine.fed == records[..at]
+    invariant every id: StreamId { machine.count_for(id) == run_step(id).calls.size }
 
     if not machine.wants_more() { break }
     machine.feed(record)
@@ -58,6 +71,7 @@ pub fn run(pipeline: Pipeline, records: [Record]) -> Run {
 
 pub fn Machine.new(pipeline: Pipeline) -> Machine {
   claim result.pipeline == pipeline and result.fed.is_empty()
+  claim every id: StreamId { result.count_for(id) == 0 }
 
   Machine {
     body: start(fuse.fuse(pipeline)),
@@ -66,10 +80,15 @@ pub fn Machine.new(pipeline: Pipeline) -> Machine {
   }
 }
 
+pub spec fn Machine.count_for(self, id: StreamId) -> Int { counted_in(@body, id) }
+
 pub fn Machine.wants_more(self) -> Bool { is_any_open(@body) }
 
 pub fn Machine.feed(edit self, record: Record) {
   claim @pipeline == old @pipeline and @fed == old @fed + [record]
+  claim every id: StreamId {
+    @count_for(id) == (old self).count_for(id) + run_step(id).calls.size
+  }
 
   @records_read += 1
   feed_all(edit @body, record)
@@ -84,6 +103,10 @@ pub fn Machine.finish(take self) -> Run {
         or (not (old self).wants_more() and (old @fed).is_prefix_of(source.records)) {
       result.is_right(old @pipeline, source)
     }
+  }
+
+  claim every id: StreamId {
+    count_for(result.usage, id) == (old self).count_for(id) + run_step(id).calls.size
   }
 
   prove every source: Flow {
@@ -113,6 +136,14 @@ spec fn places(node: Node, part: Part) -> Int {
     :stage(stage) =>
       (if part == :step(stage.id) { 1 } else { 0 }) + stage.body.sum(inner => places(inner, part))
   }
+}
+
+// The count that the tree has for a step.
+spec fn counted_in(body: [Node], id: Int) -> Int { body.sum(node => counted(node, id)) }
+
+spec fn counted(node: Node, id: Int) -> Int {
+  :stage(stage) = node else return 0
+  (if stage.id == id { stage.given } else { 0 }) + stage.body.sum(inner => counted(inner, id))
 }
 
 spec fn has_same_parts(before: [Node], after: [Node]) -> Bool {
@@ -159,6 +190,7 @@ fn start(plan: [fuse.Node]) -> List<Node> {
   }
 
   claim every part: Part { places_in(result, part) == fuse.places_in(plan, part) }
+  claim every id: StreamId { counted_in(result, id) == 0 }
 
   plan.map(node => start_node(node))
 }
@@ -169,6 +201,7 @@ fn start_node(plan: fuse.Node) -> Node {
   }
 
   claim every part: Part { places(result, part) == fuse.places(plan, part) }
+  claim every id: StreamId { counted(result, id) == 0 }
 
   match plan {
     :output(output) => :output(output, [])
@@ -231,6 +264,10 @@ spec fn is_partway(before: [Node], records: [Record], taken: Int, after: [Node])
 
 fn feed_all(edit body: List<Node>, record: Record) {
   claim has_taken(old body, [record], body)
+  claim every id: StreamId {
+    counted_in(body, id) == counted_in(old body, id) + run_step(id).calls.size
+  }
+
   claim has_same_parts(old body, body)
 
   for edit node in body { node.feed(record) }
@@ -242,6 +279,9 @@ fn Node.feed(edit self, record: Record) {
   }
 
   claim every part: Part { places(self, part) == places(old self, part) }
+  claim every id: StreamId {
+    counted(self, id) == counted(old self, id) + run_step(id).calls.size
+  }
 
   match edit self {
     :output(_, records) => records.push(record)
@@ -257,9 +297,12 @@ fn Stage.feed(edit self, record: Record) {
   }
 
   claim @id == old @id and has_same_parts(old @body, @body)
+  claim every id: StreamId {
+    counted(:stage(self), id) == counted(:stage(old self), id) + run_step(id).calls.size
+  }
 
   @given += 1
-  match @operator.accept(record) {
+  match run_step(@id, edit @operator, record) {
     :nothing => {}
     :one(passed) => feed_all(edit @body, passed)
     :each(copies) => feed_copies(edit @body, copies)
@@ -272,8 +315,19 @@ fn Stage.feed(edit self, record: Record) {
   @close_if_done()
 }
 
+// The id is there so that claims can count each step's calls.
+fn run_step(_id: StreamId, edit operator: Operator, record: Record) -> Effect {
+  claim Operator.accept.calls.size == 1
+
+  operator.accept(record)
+}
+
 fn feed_copies(edit body: List<Node>, copies: Copies) {
   claim has_taken(old body, copies_of(copies, copies.items.value), body)
+  claim every id: StreamId {
+    counted_in(body, id) == counted_in(old body, id) + run_step(id).calls.size
+  }
+
   claim has_same_parts(old body, body)
 
   for at, item in copies.items.value {
@@ -286,6 +340,10 @@ fn feed_copies(edit body: List<Node>, copies: Copies) {
 
 fn feed_records(edit body: List<Node>, records: [Record]) {
   claim has_taken(old body, records, body)
+  claim every id: StreamId {
+    counted_in(body, id) == counted_in(old body, id) + run_step(id).calls.size
+  }
+
   claim has_same_parts(old body, body)
 
   for at, record in records {
@@ -310,6 +368,10 @@ spec fn Results.are_right(self, goal: Goal) -> Bool {
     and every id, usage in @usage { goal.allows(id, usage.given) }
 }
 
+spec fn Results.places(self, id: StreamId) -> Int {
+  if @usage.has(id) { 1 } else { 0 }
+}
+
 spec fn stays_right(body: [Node], fault: Fault?, before: Results, after: Results) -> Bool {
   every goal: Goal {
     if all_deliver(body, ended(fault), goal) and before.are_right(goal) { after.are_right(goal) }
@@ -322,6 +384,14 @@ fn finish_all(take body: List<Node>, fault: Fault?, edit results: Results) {
   claim every at: Size {
     if (old results).streams.has(at) or places_in(old body, :output(at)) > 0 {
       results.streams.has(at)
+    }
+  }
+
+  claim every id: StreamId {
+    if (old results).places(id) + places_in(old body, :step(id)) <= 1 {
+      results.places(id) == (old results).places(id) + places_in(old body, :step(id))
+        and count_for(results.usage, id)
+          == count_for(old results.usage, id) + counted_in(old body, id) + run_step(id).calls.size
     }
   }
 
@@ -338,6 +408,14 @@ fn finish_node(take node: Node, fault: Fault?, edit results: Results) {
   claim every at: Size {
     if (old results).streams.has(at) or places(old node, :output(at)) > 0 {
       results.streams.has(at)
+    }
+  }
+
+  claim every id: StreamId {
+    if (old results).places(id) + places(old node, :step(id)) <= 1 {
+      results.places(id) == (old results).places(id) + places(old node, :step(id))
+        and count_for(results.usage, id)
+          == count_for(old results.usage, id) + counted(old node, id) + run_step(id).calls.size
     }
   }
 

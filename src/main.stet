@@ -3,6 +3,7 @@ import cli
 import io
 import scan
 import ./compare { Comparison }
+import ./evaluate
 import ./explain
 import ./fuse
 import ./listing
@@ -10,7 +11,7 @@ import ./machine { Machine, Run }
 import ./meaning { whole }
 import ./operator { Stream }
 import ./parser
-import ./pipeline { Output, Pipeline }
+import ./pipeline { Output, Pipeline, StreamId }
 import ./plain
 import ./value { Record }
 
@@ -174,9 +175,20 @@ fn run_while_reading(pipeline: Pipeline, edit source: RecordReader) -> Run {
     if succeeds and source.may_hold(records) { result.is_right(pipeline, whole(records)) }
   }
 
+  // Each step's count, which `is_right` limits, is the number of times that it really ran.
+  claim every id: StreamId {
+    if succeeds {
+      machine.count_for(result.usage, id) == machine.run_step(id).calls.size
+    }
+  }
+
+  claim never uses operator.Operator.accept except [machine.run_step]
+  claim never uses evaluate.evaluate except [machine.run_step]
+
   var fused = Machine(pipeline)
   while fused.wants_more() and source.next() is some(record) {
     invariant fused.pipeline == pipeline and fused.fed == source.given
+    invariant every id: StreamId { fused.count_for(id) == machine.run_step(id).calls.size }
 
     fused.feed(record)
   }
