@@ -3,6 +3,7 @@
 import unicode
 import ./expression { Binary, Expression, Function, Member }
 import ./number { Number }
+import ./ordering
 import ./value { Field, Record, Value, set_field }
 
 pub data BadValue { reason: Text }
@@ -76,6 +77,11 @@ fn look_up(owner: Value, key: Value, whole: Expression) -> Value {
 }
 
 fn combine(operator: Binary, left: Value, right: Value, whole: Expression) -> Value {
+  // `==` and `!=` go by the order that sorts and groups use, and never fail.
+  claim if operator is :equal | :unequal {
+    succeeds and result == :bool((ordering.order(left, right) == 0) == (operator is :equal))
+  }
+
   if operator is :equal | :unequal {
     return :bool((left.compare(right) == 0) == (operator is :equal))
   }

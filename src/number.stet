@@ -8,20 +8,87 @@ pub const quotient_places = 12
 
 // The value is `units` / 10^`places`. A fraction never ends in 0, so `==` compares values.
 pub type Number { units: big.Integer, places: Size }
+  claim @places == 0 or @units.value() % 10 != 0
 
 pub Number is Equal
 
-fn power_of_ten(exponent: Size) -> big.Integer { big.Integer.from_int(10).pow(exponent) }
+// The number times 10^`places`, which is exact if it has no more places than that.
+spec fn Number.scaled(self, places: Int) -> Int { @units.value() * Int(10).power(places - @places) }
+
+// -1, 0 or 1, as the exact value of `a` is less than that of `b`, the same or greater.
+pub spec fn order(a: Number, b: Number) -> Int {
+  claim -1 <= result <= 1
+
+  order_at(a, b, max(a.places, b.places))
+}
+
+spec fn order_at(a: Number, b: Number, places: Int) -> Int {
+  if a.scaled(places) < b.scaled(places) {
+    -1
+  } else if a.scaled(places) == b.scaled(places) {
+    0
+  } else {
+    1
+  }
+}
+
+proof fn more_places_keep_order(a: Number, b: Number, places: Int) {
+  require places >= a.places, places >= b.places
+  claim order_at(a, b, places) == order(a, b)
+
+  least = max(a.places, b.places)
+  power_of_sum(10, least - a.places, places - least)
+  power_of_sum(10, least - b.places, places - least)
+  factor = Int(10).power(places - least)
+  prove a.scaled(places) == a.scaled(least) * factor
+  prove b.scaled(places) == b.scaled(least) * factor
+  scaling_keeps_order(a.scaled(least), b.scaled(least), factor)
+}
+
+pub proof fn order_is_consistent(a: Number, b: Number, c: Number) {
+  claim order(a, b) == -order(b, a)
+  claim if order(a, b) <= 0 and order(b, c) <= 0 { order(a, c) == min(order(a, b), order(b, c)) }
+
+  places = max(a.places, max(b.places, c.places))
+  more_places_keep_order(a, b, places)
+  more_places_keep_order(b, c, places)
+  more_places_keep_order(a, c, places)
+}
+
+// However a number was written or worked out, it's kept in just one way.
+pub proof fn only_equal_numbers_tie(a: Number, b: Number) {
+  claim (order(a, b) == 0) == (a == b)
+
+  a.units.equals_by_value(b.units)
+  if a.places < b.places { ends_in_zero(a, b.places) }
+  if b.places < a.places { ends_in_zero(b, a.places) }
+}
+
+proof fn ends_in_zero(number: Number, places: Int) {
+  require places > number.places
+  claim number.scaled(places) % 10 == 0
+
+  prove number.scaled(places) == 10 * number.scaled(places - 1)
+}
+
+fn power_of_ten(exponent: Size) -> big.Integer {
+  claim result.value() == Int(10).power(exponent)
+
+  proof same_power(exponent)
+  big.Integer.from_int(10).pow(exponent)
+}
+
+proof fn same_power(exponent: Int) { claim big.power(10, exponent) == Int(10).power(exponent) }
 
 fn shortest(take units: big.Integer, places: Size) -> Number {
-  var number = Number { units, places }
-  while number.places > 0 and not number.units.magnitude.is_odd() {
-    division = number.units.div_rem_truncated(power_of_ten(1)) else panic("ten isn't zero")
+  var digits = units, left = places
+  while left > 0 and not digits.magnitude.is_odd() {
+    division = digits.div_rem_truncated(power_of_ten(1)) else panic("ten isn't zero")
     if not division.remainder.is_zero() { break }
-    number = Number { units: division.quotient, places: number.places - 1 }
+    (digits, left) = (division.quotient, left - 1)
   }
 
-  number
+  Number { units: digits, places: left }
 }
 
 pub fn Number.from_int(whole: Int) -> Number {
@@ -76,12 +143,15 @@ pub fn Number.to_nearest_int(self) -> Int? {
 
 fn Number.units_at(self, places: Size) -> big.Integer {
   require places >= @places
+  claim result.value() == @scaled(places)
 
   if places == @places { @units } else { @units.mul(power_of_ten(places - @places)) }
 }
 
 // Returns a negative number, zero or a positive one, as self is less, the same or greater.
 pub fn Number.compare(self, other: Number) -> Int {
+  claim result == order(self, other)
+
   if @places == other.places { return @units.compare(other.units) }
   places = max(@places, other.places)
   @units_at(places).compare(other.units_at(places))

@@ -1,6 +1,7 @@
 // The values that pipelines work on, which are JSON's.
 import json
 import ./number { Number }
+import ./ordering { list_order, weight }
 
 pub type Value =
   | null
@@ -61,6 +62,8 @@ pub fn Value.kind(self) -> Kind {
 // Returns a negative number, zero or a positive one, as self sorts before, with or after `other`.
 // The order of a record's fields makes no difference.
 pub fn Value.compare(self, other: Value) -> Int {
+  claim result.sign() == ordering.order(self, other)
+
   match (self, other) {
     (:bool(a), :bool(b)) => order_of(a, b)
     (:number(a), :number(b)) => a.compare(b)
@@ -76,15 +79,21 @@ fn order_of<T: Ordered>(a: T, b: T) -> Int {
 }
 
 fn compare_lists(a: [Value], b: [Value]) -> Int {
+  claim result.sign() == list_order(a, b)
+
   for at in 0..min(a.size, b.size) {
-    order = a[at].compare(b[at])
-    if order != 0 { return order }
+    invariant list_order(a, b) == list_order(a[at..], b[at..])
+
+    difference = a[at].compare(b[at])
+    if difference != 0 { return difference }
   }
 
   a.size - b.size
 }
 
-fn Record.names_and_values(self) -> List<Value> {
+pub fn Record.names_and_values(self) -> List<Value> {
+  claim result.sum(part => weight(part)) < weight(:record(self))
+
   var parts = List<Value>()
   for field in @fields_by_name() { parts.extend([:text(field.name), field.value]) }
   parts
