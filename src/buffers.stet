@@ -1,16 +1,28 @@
 // The records that a sort or a group holds until its input ends.
 import ./evaluate { evaluate }
 import ./pipeline { Grouping, SortKey }
+import ./rules { has_value, is_sort_of, sorts_before, value_of }
 import ./totals { Tally }
 import ./value { Field, Record, Value }
 
 type Row { keys: List<Value>, record: Record }
 
-pub type SortBuffer { keys: List<SortKey>, rows: List<Row> }
+spec fn values_of(keys: [SortKey], record: Record) -> [Value] {
+  keys.map(key => value_of(key.value, record))
+}
+
+pub type SortBuffer { pub readonly keys: List<SortKey>, rows: List<Row> }
+  claim every row in @rows { row.keys == values_of(@keys, row.record) }
+
+pub spec fn SortBuffer.added(self) -> [Record] { @rows.map(row => row.record) }
 
 pub fn SortBuffer.new(keys: [SortKey]) -> SortBuffer { SortBuffer { keys, rows: [] } }
 
 pub fn SortBuffer.add(edit self, record: Record) {
+  claim @keys == old @keys
+  claim succeeds == every key in @keys { has_value(key.value, record) }
+  claim if succeeds { @added() == (old self).added() + [record] }
+
   @rows.push(Row { keys: @keys.map(key => evaluate(key.value, record)), record })
 }
 
@@ -18,14 +30,88 @@ pub fn SortBuffer.count(self) -> Size { @rows.size }
 
 // Records that tie stay in the order that they came, even when the sort is descending.
 pub fn SortBuffer.records(self) -> List<Record> {
-  var order = List.filled_by(@rows.size, at => at)
-  order.sort_with((a, b) => comes_before(@rows[a], @rows[b], @keys))
+  claim is_sort_of(@keys, @added(), result)
+
+  order = @positions_in_order()
+  spec records = order.map(at => @rows[at].record)
+  prove is_gathered(records, @added(), order)
+  proof if comparisons_finish(@keys, @added()) {
+    keeps_ties_by_indexes(records, @added(), order, (a, b) => sorts_before(@keys, a, b))
+  }
+
   order.map(at => @rows[at].record)
 }
 
-fn comes_before(a: Row, b: Row, keys: [SortKey]) -> Bool {
+spec fn SortBuffer.is_before(self, a: Int, b: Int) -> Bool {
+  0 <= a < @rows.size
+    and 0 <= b < @rows.size
+    and sorts_before(@keys, @rows[a].record, @rows[b].record)
+}
+
+fn SortBuffer.positions_in_order(self) -> List<Int> {
+  spec can_compare = comparisons_finish(@keys, @added())
+  claim is_permutation(result, range_list(0, @rows.size))
+  claim if can_compare { result.sorted((a, b) => @is_before(a, b)) }
+  claim if can_compare {
+    every j in 0..result.size {
+      every i in 0..j { result[i] < result[j] or @is_before(result[i], result[j]) }
+    }
+  }
+
+  var order = List.filled_by(@rows.size, at => at)
+  prove order == range_list(0, @rows.size)
+  prove is_strict_weak_order(order, (a, b) => @is_before(a, b))
+  prove if can_compare {
+    every a in order {
+      every b in order { comes_before(@rows[a].keys, @rows[b].keys, @keys) returns _ }
+    }
+  }
+
+  prove if can_compare {
+    every a in order {
+      every b in order {
+        comes_before(@rows[a].keys, @rows[b].keys, @keys) == @is_before(a, b)
+      }
+    }
+  }
+
+  prove if can_compare {
+    is_strict_weak_order(order, (a, b) => comes_before(@rows[a].keys, @rows[b].keys, @keys))
+  }
+
+  order.sort_with((a, b) => comes_before(@rows[a].keys, @rows[b].keys, @keys))
+  prove if can_compare {
+    keeps_ties(order, range_list(0, @rows.size), (a, b) => @is_before(a, b))
+  }
+
+  order
+}
+
+// What std claims of its sort needs this of every pair of records, and not just of those that it
+// compares. Comparing two numbers takes memory, so a proof can't know it.
+pub spec fn comparisons_finish(keys: [SortKey], records: [Record]) -> Bool {
+  every a in records {
+    every b in records {
+      comes_before(values_of(keys, a), values_of(keys, b), keys) returns _
+    }
+  }
+}
+
+fn comes_before(a: [Value], b: [Value], keys: [SortKey]) -> Bool {
+  claim every first: Record, second: Record {
+    if a == values_of(keys, first) and b == values_of(keys, second) {
+      result == sorts_before(keys, first, second)
+    }
+  }
+
   for at, key in keys {
-    order = a.keys[at].compare(b.keys[at])
+    invariant every first: Record, second: Record {
+      if a == values_of(keys, first) and b == values_of(keys, second) {
+        sorts_before(keys, first, second) == sorts_before(keys[at..], first, second)
+      }
+    }
+
+    order = a[at].compare(b[at])
     if order != 0 { return (order < 0) != key.is_descending }
   }
 
