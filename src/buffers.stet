@@ -1,5 +1,6 @@
 // The records that a sort or a group holds until its input ends.
 import ./evaluate { evaluate }
+import ./keys { key_of }
 import ./pipeline { Grouping, SortKey }
 import ./rules { has_value, is_sort_of, sorts_before, value_of }
 import ./totals { Tally }
@@ -120,6 +121,12 @@ fn comes_before(a: [Value], b: [Value], keys: [SortKey]) -> Bool {
 
 type Group { key: Record, tally: Tally }
 
+fn Group.new(grouping: Grouping, values: [Value]) -> Group {
+  fields =
+    List.filled_by(values.size, at => Field { name: grouping.keys[at].name, value: values[at] })
+  Group { key: Record.of(fields), tally: Tally(grouping.totals) }
+}
+
 // A group keeps its totals, and not the records that went into them.
 pub type Groups { grouping: Grouping, by_key: Map<Text, Group> }
 
@@ -127,22 +134,14 @@ pub fn Groups.new(grouping: Grouping) -> Groups {
   var groups = Groups { grouping, by_key: Map() }
 
   // With no keys there's one group even if no record comes, so that a count of nothing is 0.
-  if grouping.keys.is_empty() {
-    key = Record.of([])
-    groups.by_key[key.key()] = Group { key, tally: Tally(grouping.totals) }
-  }
+  if grouping.keys.is_empty() { groups.by_key[key_of([])] = Group.new(grouping, []) }
 
   groups
 }
 
 pub fn Groups.add(edit self, record: Record) {
-  key = Record.of(@grouping.keys.map(part => Field {
-    name: part.name,
-    value: evaluate(part.value, record),
-  }))
-
-  edit group =
-    @by_key.get_or_insert_by(key.key(), () => Group { key, tally: Tally(@grouping.totals) })
+  values = @grouping.keys.map(part => evaluate(part.value, record))
+  edit group = @by_key.get_or_insert_by(key_of(values), () => Group.new(@grouping, values))
   group.tally.add(@grouping.totals, record)
 }
 

@@ -7,7 +7,7 @@ pub const max_digits = 1000
 pub const quotient_places = 12
 
 // The value is `units` / 10^`places`. A fraction never ends in 0, so `==` compares values.
-pub type Number { units: big.Integer, places: Size }
+pub type Number { pub readonly units: big.Integer, pub readonly places: Size }
   claim @places == 0 or @units.value() % 10 != 0
 
 pub Number is Equal

@@ -101,9 +101,7 @@ pub fn Record.names_and_values(self) -> List<Value> {
 
 fn Record.fields_by_name(self) -> List<Field> { @fields.value.sorted_by(field => field.name[..]) }
 
-type FieldOrder = as_given | by_name
-
-fn Value.write(self, edit out: Text, order: FieldOrder) {
+fn Value.write(self, edit out: Text) {
   match self {
     :null => out.add("null")
     :bool(is_true) => out.add(if is_true { "true" } else { "false" })
@@ -113,25 +111,22 @@ fn Value.write(self, edit out: Text, order: FieldOrder) {
       out.push('[')
       for at, item in items.value {
         if at > 0 { out.push(',') }
-        item.write(edit out, order)
+        item.write(edit out)
       }
 
       out.push(']')
     }
-    :record(record) => match order {
-      :as_given => write_fields(record.fields.value, edit out, order)
-      :by_name => write_fields(record.fields_by_name(), edit out, order)
-    }
+    :record(record) => write_fields(record.fields.value, edit out)
   }
 }
 
-fn write_fields(fields: [Field], edit out: Text, order: FieldOrder) {
+fn write_fields(fields: [Field], edit out: Text) {
   out.push('{')
   for at, field in fields {
     if at > 0 { out.push(',') }
     json.quote_into(edit out, field.name)
     out.push(':')
-    field.value.write(edit out, order)
+    field.value.write(edit out)
   }
 
   out.push('}')
@@ -139,18 +134,11 @@ fn write_fields(fields: [Field], edit out: Text, order: FieldOrder) {
 
 pub fn Value.json(self) -> Text {
   var out = ""
-  @write(edit out, :as_given)
+  @write(edit out)
   out
 }
 
 pub fn Record.json(self) -> Text { Value.record(self).json() }
-
-// Two records have the same key just when they compare as equal.
-pub fn Record.key(self) -> Text {
-  var out = ""
-  Value.record(self).write(edit out, :by_name)
-  out
-}
 
 pub data BadRecord { reason: Text }
 

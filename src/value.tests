@@ -1,3 +1,5 @@
+import ./keys { key_of }
+
 fn value(text: Str) -> Value { Record.parse("\{\"v\":{text}}").get("v") }
 
 test "a record reads back, with its fields in order" {
@@ -26,8 +28,7 @@ test "all values are in one order, and only equal ones share a key" {
   for i, a in rising {
     for j, b in rising {
       expect a.compare(b).sign() == (i - j).sign()
-      keys = [a, b].map(v => Record.of([Field { name: "v", value: v }]).key())
-      expect (keys[0] == keys[1]) == (i == j)
+      expect (key_of([a]) == key_of([b])) == (i == j)
     }
   }
 }
@@ -36,5 +37,5 @@ test "neither the order of fields nor the spelling of a number matters" {
   a = Record.parse(`{"x":1.0,"y":[{"p":1,"q":2}]}`)
   b = Record.parse(`{"y":[{"q":2,"p":1}],"x":1}`)
   expect Value.record(a).compare(:record(b)) == 0
-  expect a.key() == b.key()
+  expect key_of([:record(a)]) == key_of([:record(b)])
 }
