@@ -13,7 +13,9 @@ pub type Number { pub readonly units: big.Integer, pub readonly places: Size }
 pub Number is Equal
 
 // The number times 10^`places`, which is exact if it has no more places than that.
-spec fn Number.scaled(self, places: Int) -> Int { @units.value() * Int(10).power(places - @places) }
+pub spec fn Number.scaled(self, places: Int) -> Int {
+  @units.value() * Int(10).power(places - @places)
+}
 
 // -1, 0 or 1, as the exact value of `a` is less than that of `b`, the same or greater.
 pub spec fn order(a: Number, b: Number) -> Int {
@@ -37,12 +39,16 @@ proof fn more_places_keep_order(a: Number, b: Number, places: Int) {
   claim order_at(a, b, places) == order(a, b)
 
   least = max(a.places, b.places)
-  power_of_sum(10, least - a.places, places - least)
-  power_of_sum(10, least - b.places, places - least)
-  factor = Int(10).power(places - least)
-  prove a.scaled(places) == a.scaled(least) * factor
-  prove b.scaled(places) == b.scaled(least) * factor
-  scaling_keeps_order(a.scaled(least), b.scaled(least), factor)
+  scales_further(a, least, places)
+  scales_further(b, least, places)
+  scaling_keeps_order(a.scaled(least), b.scaled(least), Int(10).power(places - least))
+}
+
+proof fn scales_further(number: Number, fewer: Int, places: Int) {
+  require number.places <= fewer <= places
+  claim number.scaled(places) == number.scaled(fewer) * Int(10).power(places - fewer)
+
+  power_of_sum(10, fewer - number.places, places - fewer)
 }
 
 pub proof fn order_is_consistent(a: Number, b: Number, c: Number) {
@@ -81,8 +87,13 @@ fn power_of_ten(exponent: Size) -> big.Integer {
 proof fn same_power(exponent: Int) { claim big.power(10, exponent) == Int(10).power(exponent) }
 
 fn shortest(take units: big.Integer, places: Size) -> Number {
+  claim result.places <= places and result.scaled(places) == (old units).value()
+
   var digits = units, left = places
   while left > 0 and not digits.magnitude.is_odd() {
+    invariant left <= places
+      and digits.value() * Int(10).power(places - left) == (old units).value()
+
     division = digits.div_rem_truncated(power_of_ten(1)) else panic("ten isn't zero")
     if not division.remainder.is_zero() { break }
     (digits, left) = (division.quotient, left - 1)
@@ -160,8 +171,24 @@ pub fn Number.compare(self, other: Number) -> Int {
 pub fn Number.negated(self) -> Number { Number { units: @units.neg(), places: @places } }
 
 pub fn Number.plus(self, other: Number) -> Number {
+  claim result.places <= max(@places, other.places)
+  claim every enough: Size {
+    if enough >= max(@places, other.places) {
+      result.scaled(enough) == @scaled(enough) + other.scaled(enough)
+    }
+  }
+
   places = max(@places, other.places)
-  shortest(@units_at(places).add(other.units_at(places)), places)
+  sum = shortest(@units_at(places).add(other.units_at(places)), places)
+  prove every enough: Size {
+    if enough >= places { sum.scaled(enough) == @scaled(enough) + other.scaled(enough) }
+  } by {
+    scales_further(sum, places, enough)
+    scales_further(self, places, enough)
+    scales_further(other, places, enough)
+  }
+
+  sum
 }
 
 pub fn Number.minus(self, other: Number) -> Number { @plus(other.negated()) }

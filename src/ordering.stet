@@ -110,3 +110,19 @@ pub proof fn list_order_carries_over(a: [Value], b: [Value], c: [Value]) {
     list_order_carries_over(a[1..], b[1..], c[1..])
   }
 }
+
+// What finding a least or a greatest value needs to know, when it meets another.
+pub proof fn replaces_the_best(next: Value, best: Value) {
+  claim order(next, next) == 0 and order(best, next) == -order(next, best)
+  claim every other: Value {
+    (if order(next, best) < 0 and order(best, other) <= 0 { order(next, other) <= 0 })
+      and if order(next, best) > 0 and order(other, best) <= 0 { order(other, next) <= 0 }
+  } by {
+    order_reverses(next, best)
+    order_carries_over(next, best, other)
+    order_carries_over(other, best, next)
+  }
+
+  order_reverses(next, next)
+  order_reverses(next, best)
+}

@@ -2,6 +2,7 @@
 import json
 import ./number { Number }
 import ./ordering { list_order, weight }
+import ./rules { field_in }
 
 pub type Value =
   | null
@@ -26,6 +27,11 @@ pub fn Record.get(self, name: Str) -> Value {
 
 // A field that's already there keeps its place, and a new one goes last.
 pub fn set_field(edit fields: List<Field>, name: Str, take value: Value) {
+  claim field_in(fields, name) == old value
+  claim every other: Text {
+    other == name or field_in(fields, other) == field_in(old fields, other)
+  }
+
   match fields.find_where(field => field.name == name) {
     some(at) => fields[at].value = value
     none => fields.push(Field { name, value })
