@@ -1,8 +1,11 @@
 // The records that a sort or a group holds until its input ends.
 import ./evaluate { evaluate }
-import ./keys { key_of }
+import ./group_keys { key_of, list_key }
 import ./pipeline { Grouping, SortKey }
-import ./rules { has_value, is_sort_of, sorts_before, value_of }
+import ./rules {
+  can_group, distinct_keys, is_grouping_of, key_fields, key_in, members, has_value, is_sort_of,
+  sorts_before, value_of,
+}
 import ./totals { Tally }
 import ./value { Field, Record, Value }
 
@@ -122,6 +125,9 @@ fn comes_before(a: [Value], b: [Value], keys: [SortKey]) -> Bool {
 type Group { key: Record, tally: Tally }
 
 fn Group.new(grouping: Grouping, values: [Value]) -> Group {
+  claim result.key.fields.value == key_fields(grouping, values)
+    and result.tally.is_of(grouping.totals, [])
+
   fields =
     List.filled_by(values.size, at => Field { name: grouping.keys[at].name, value: values[at] })
   Group { key: Record.of(fields), tally: Tally(grouping.totals) }
@@ -130,7 +136,50 @@ fn Group.new(grouping: Grouping, values: [Value]) -> Group {
 // A group keeps its totals, and not the records that went into them.
 pub type Groups { grouping: Grouping, by_key: Map<Text, Group> }
 
+// Whether these are the groups of just these records.
+pub spec fn Groups.are_of(self, grouping: Grouping, records: [Record]) -> Bool {
+  (keys, entries) = (distinct_keys(grouping, records), @by_key.entry_list())
+  @grouping == grouping and entries.size == keys.size and every at, key in keys {
+    entries[at].key == list_key(key)
+      and entries[at].value.key.fields.value == key_fields(grouping, key)
+      and entries[at].value.tally.is_of(grouping.totals, members(grouping, records, key))
+  }
+}
+
+// What one more record does to the groups, in terms of the text that they're looked up by.
+proof fn one_more_record(grouping: Grouping, seen: [Record], record: Record) {
+  own = key_in(grouping, record)
+  keys = distinct_keys(grouping, seen)
+  is_known = any key in keys { list_key(key) == list_key(own) }
+  claim distinct_keys(grouping, seen + [record]) == if is_known { keys } else { keys + [own] }
+  claim is_known or members(grouping, seen + [record], own) == [record]
+  claim every key in keys {
+    members(grouping, seen + [record], key)
+      == members(grouping, seen, key) + if list_key(key) == list_key(own) { [record] } else { [] }
+  }
+
+  prove every key in keys {
+    rules.belongs_to(grouping, record, key) == (list_key(key) == list_key(own))
+  } by {
+    group_keys.same_key_just_when_equal(own, key)
+  }
+
+  group_keys.same_key_just_when_equal(own, own)
+  rules.each_record_is_in_one_group(grouping, seen)
+  prove every earlier in seen { is_known or not rules.belongs_to(grouping, earlier, own) } by {
+    group_keys.same_key_just_when_equal(key_in(grouping, earlier), own)
+    prove every key in keys {
+      rules.belongs_to(grouping, earlier, key)
+        == (list_key(key) == list_key(key_in(grouping, earlier)))
+    } by {
+      group_keys.same_key_just_when_equal(key_in(grouping, earlier), key)
+    }
+  }
+}
+
 pub fn Groups.new(grouping: Grouping) -> Groups {
+  claim result.are_of(grouping, [])
+
   var groups = Groups { grouping, by_key: Map() }
 
   // With no keys there's one group even if no record comes, so that a count of nothing is 0.
@@ -140,7 +189,17 @@ pub fn Groups.new(grouping: Grouping) -> Groups {
 }
 
 pub fn Groups.add(edit self, record: Record) {
+  spec grouping = old @grouping
+  claim every seen: List<Record> {
+    if (old self).are_of(grouping, seen) {
+      succeeds == can_group(grouping, record) and if succeeds { @are_of(grouping, seen + [record]) }
+    }
+  } by {
+    one_more_record(grouping, seen, record)
+  }
+
   values = @grouping.keys.map(part => evaluate(part.value, record))
+  prove values == key_in(grouping, record)
   edit group = @by_key.get_or_insert_by(key_of(values), () => Group.new(@grouping, values))
   group.tally.add(@grouping.totals, record)
 }
@@ -149,5 +208,9 @@ pub fn Groups.count(self) -> Size { @by_key.size }
 
 // Groups come in the order of their first records.
 pub fn Groups.records(self) -> List<Record> {
+  claim every seen: List<Record> {
+    if @are_of(@grouping, seen) { is_grouping_of(@grouping, seen, result) }
+  }
+
   @by_key.map((_, group) => group.tally.added_to(group.key, @grouping.totals))
 }

@@ -3,9 +3,10 @@
 import ./buffers
 import ./evaluate { evaluate }
 import ./expression { Expression }
+import ./group_keys
 import ./number { Number }
-import ./ordering { order }
-import ./pipeline { Aggregate, SortKey, Total }
+import ./ordering { list_order, order }
+import ./pipeline { Aggregate, Grouping, SortKey, Total }
 import ./value { Field, Record, Value }
 
 // This is none if working it out fails.
@@ -118,4 +119,86 @@ pub proof fn sort_keys_give_an_order(keys: [SortKey], a: Record, b: Record, c: R
     ordering.order_carries_over(z, y, x)
     sort_keys_give_an_order(keys[1..], a, b, c)
   }
+}
+
+pub spec fn can_group(grouping: Grouping, record: Record) -> Bool {
+  (every key in grouping.keys { has_value(key.value, record) })
+    and can_total(grouping.totals, record)
+}
+
+pub spec fn key_in(grouping: Grouping, record: Record) -> [Value] {
+  grouping.keys.map(key => value_of(key.value, record))
+}
+
+// A record belongs to a group if each part of its key is `==` to the group's.
+pub spec fn belongs_to(grouping: Grouping, record: Record, key: [Value]) -> Bool {
+  list_order(key_in(grouping, record), key) == 0
+}
+
+pub spec fn members(grouping: Grouping, records: [Record], key: [Value]) -> [Record] {
+  records.filter(record => belongs_to(grouping, record, key))
+}
+
+// The groups' keys, in order of first appearance. With no `by`, there's one even for no records.
+pub spec fn distinct_keys(grouping: Grouping, records: [Record]) -> [[Value]] {
+  claim every key in result { key.size == grouping.keys.size }
+
+  last = records.last() else return if grouping.keys.size == 0 { [[]] } else { [] }
+  earlier = distinct_keys(grouping, records[..records.size - 1])
+  if any key in earlier { belongs_to(grouping, last, key) } {
+    earlier
+  } else {
+    earlier + [key_in(grouping, last)]
+  }
+}
+
+pub spec fn key_fields(grouping: Grouping, key: [Value]) -> [Field] {
+  range_list(0, key.size)
+    .map(at => Field { name: grouping.keys.get(at)?.name else "", value: key[at] })
+}
+
+// There's a record for each distinct key, with that key and the totals of just its members.
+pub spec fn is_grouping_of(grouping: Grouping, input: [Record], output: [Record]) -> Bool {
+  keys = distinct_keys(grouping, input)
+  output.size == keys.size and every at, key in keys {
+    has_totals(
+      output[at],
+      key_fields(grouping, key),
+      grouping.totals,
+      members(grouping, input, key),
+    )
+  }
+}
+
+// No record is left out of the groups, or counted in two.
+pub proof fn each_record_is_in_one_group(grouping: Grouping, records: [Record]) {
+  keys = distinct_keys(grouping, records)
+  claim every record in records {
+    any key in keys { belongs_to(grouping, record, key) }
+  }
+
+  claim every record: Record, i: Size, j: Size {
+    if i < j < keys.size and belongs_to(grouping, record, keys[i]) {
+      not belongs_to(grouping, record, keys[j])
+    }
+  } by {
+    keys_differ(grouping, records)
+    group_keys.same_key_just_when_equal(keys[j], keys[i])
+    group_keys.same_key_just_when_equal(key_in(grouping, record), keys[i])
+    group_keys.same_key_just_when_equal(key_in(grouping, record), keys[j])
+  }
+
+  if records.last() is some(last) {
+    each_record_is_in_one_group(grouping, records[..records.size - 1])
+    ordering.list_order_reverses(key_in(grouping, last), key_in(grouping, last))
+  }
+}
+
+proof fn keys_differ(grouping: Grouping, records: [Record]) {
+  keys = distinct_keys(grouping, records)
+  claim every j in 0..keys.size {
+    every i in 0..j { list_order(keys[j], keys[i]) != 0 }
+  }
+
+  if records.size > 0 { keys_differ(grouping, records[..records.size - 1]) }
 }

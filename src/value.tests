@@ -1,4 +1,4 @@
-import ./keys { key_of }
+import ./group_keys { key_of }
 
 fn value(text: Str) -> Value { Record.parse("\{\"v\":{text}}").get("v") }
 
