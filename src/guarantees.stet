@@ -3,6 +3,7 @@ import ./machine
 import ./meaning { Flow, passed_on, stream_in, through, whole }
 import ./pipeline { Pipeline, StreamId }
 import ./plain
+import ./rules { obeys }
 import ./value { Record }
 
 // Each output has the same records in the same order, and ends in the same way.
@@ -12,6 +13,20 @@ pub proof fn versions_agree(pipeline: Pipeline, records: [Record], at: Size) {
       and plain.run(pipeline, records) returns streams {
     fused.outputs[at] == streams[pipeline.outputs[at].stream]
   }
+}
+
+// The versions don't just agree: a fused output is what the rule of its last step calls for. Each
+// stream before it obeys its own step's rule, by the claims of `plain.run`.
+pub proof fn outputs_obey_their_steps(pipeline: Pipeline, records: [Record], at: Size) {
+  require at < pipeline.outputs.size and pipeline.outputs[at].stream > 0
+
+  written = pipeline.steps[pipeline.outputs[at].stream - 1]
+  claim if machine.run(pipeline, records) returns fused
+      and plain.run(pipeline, records) returns streams {
+    obeys(written.step, streams[written.input], fused.outputs[at])
+  }
+
+  versions_agree(pipeline, records, at)
 }
 
 // A step's count, which is how often it ran, is at most the number of records in its input, however

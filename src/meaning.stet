@@ -1,5 +1,6 @@
 // What a pipeline means, for claims to use: each stream is what its step makes of the whole of the
-// stream before it. What a step does with one record is taken from the operator module.
+// stream before it. What a step does with one record is taken from the operator module, and
+// rules.stet says what that has to come to.
 import ./operator { Copies, Effect, Fault, Operator, Stream }
 import ./pipeline { Pipeline, Step }
 import ./value { Record, Value }

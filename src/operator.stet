@@ -4,6 +4,7 @@ import ./buffers { Groups, SortBuffer }
 import ./evaluate { BadValue, evaluate, holds, wrong_kind }
 import ./expression { Expression }
 import ./pipeline { Flatten, Step, Total }
+import ./rules { can_take, fields_of, has_totals, makes, value_of, with_field }
 import ./totals { Tally }
 import ./value { Record, Value }
 
@@ -29,9 +30,49 @@ pub type Effect = nothing | one(Record) | each(Copies) | failed(Fault)
 // A flattened record. The copies are made one at a time, so that a limit can stop them early.
 pub data Copies { record: Record, name: Text, items: Frozen<List<Value>> }
 
-pub fn Copies.with_item(self, item: Value) -> Record { @record.with_field(@name, item) }
+pub fn Copies.with_item(self, item: Value) -> Record {
+  claim fields_of(result) == with_field(fields_of(@record), @name, item)
+
+  @record.with_field(@name, item)
+}
+
+// Whether this is the step's operator, once it has taken just these records.
+pub spec fn Operator.is_after(self, step: Step, seen: [Record]) -> Bool {
+  match self {
+    :filter(condition) => step == :filter(condition)
+    :map(result) => step == :map(result)
+    :flatten(flatten) => step == :flatten(flatten)
+    :limit(left) => step is :limit(count) and left == count - seen.size
+    :skip(left) => step is :skip(count) and left == max(count - seen.size, 0)
+    :running(totals, tally) => step == :running(totals) and tally.is_of(totals, seen)
+    :sort(buffer) => step == :sort(buffer.keys) and buffer.added() == seen
+    :group(groups) => step is :group(grouping) and groups.are_of(grouping, seen)
+  }
+}
+
+// Whether the effect is what the step has to do with a record, after those that it has seen.
+pub spec fn Effect.is_right(self, step: Step, seen: [Record], record: Record) -> Bool {
+  if self is :failed(fault) { return fault.record == record and not can_take(step, record) }
+  can_take(step, record) and match step {
+    :filter(condition) => self
+      == if value_of(condition, record) == :bool(true) { :one(record) } else { :nothing }
+    :map(result) => self is :one(mapped) and value_of(result, record) == :record(mapped)
+    :flatten(flatten) => if value_of(flatten.items, record) is :list(items) {
+      self == :each(Copies { record, name: flatten.name, items })
+    } else {
+      self is :nothing
+    }
+    :limit(_) => self == :one(record)
+    :skip(count) => self == if seen.size < count { :nothing } else { :one(record) }
+    :running(totals) =>
+      self is :one(passed) and has_totals(passed, fields_of(record), totals, seen + [record])
+    :sort(_) | :group(_) => self is :nothing
+  }
+}
 
 pub fn Operator.new(step: Step) -> Operator {
+  claim result.is_after(step, [])
+
   match step {
     :filter(condition) => :filter(condition)
     :map(result) => :map(result)
@@ -49,6 +90,12 @@ pub fn Operator.is_full(self) -> Bool { self is :limit(0) }
 
 pub fn Operator.accept(edit self, record: Record) -> Effect {
   require not @is_full()
+  claim every step: Step, seen: List<Record> {
+    if (old self).is_after(step, seen) {
+      result.is_right(step, seen, record)
+        and (result is :failed(_) or @is_after(step, seen + [record]))
+    }
+  }
 
   @try_accept(record) catch e { :failed(Fault { reason: e.reason, record }) }
 }
@@ -91,6 +138,12 @@ fn Operator.try_accept(edit self, record: Record) -> Effect {
 
 // The records to pass on once the input has ended without a fault.
 pub fn Operator.release(self) -> List<Record> {
+  claim every step: Step, seen: List<Record> {
+    if @is_after(step, seen) {
+      if step is :sort(_) | :group(_) { makes(step, seen, result) } else { result.is_empty() }
+    }
+  }
+
   match self {
     :sort(buffer) => buffer.records()
     :group(groups) => groups.records()

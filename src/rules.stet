@@ -5,9 +5,80 @@ import ./evaluate { evaluate }
 import ./expression { Expression }
 import ./group_keys
 import ./number { Number }
+import ./operator { Stream }
 import ./ordering { list_order, order }
-import ./pipeline { Aggregate, Grouping, SortKey, Total }
+import ./pipeline { Aggregate, Flatten, Grouping, SortKey, Step, Total }
 import ./value { Field, Record, Value }
+
+// A step takes records up to the first that it fails on. A full limit takes no more, and so hides
+// any later failure, and a sort or a group passes on nothing after one.
+pub spec fn obeys(step: Step, input: Stream, output: Stream) -> Bool {
+  if step is :limit(count) and count <= input.records.size {
+    return output.fault is none and output.records == input.records[..count]
+  }
+
+  taken = input.records.find_where(record => not can_take(step, record)) else input.records.size
+  ends_rightly = if taken == input.records.size {
+    output.fault == input.fault
+  } else {
+    output.fault is some(fault) and fault.record == input.records[taken]
+  }
+
+  ends_rightly
+    and if output.fault is none {
+      makes(step, input.records, output.records)
+    } else {
+      has_passed_on(step, input.records[..taken], output.records)
+    }
+}
+
+pub spec fn can_take(step: Step, record: Record) -> Bool {
+  match step {
+    :filter(condition) => known_value(condition, record) is some(:null | :bool(_))
+    :map(result) => known_value(result, record) is some(:record(_))
+    :flatten(flatten) => known_value(flatten.items, record) is some(:null | :list(_))
+    :limit(_) | :skip(_) => true
+    :running(totals) => can_total(totals, record)
+    :sort(keys) => every key in keys { has_value(key.value, record) }
+    :group(grouping) => can_group(grouping, record)
+  }
+}
+
+// What a step makes of a whole list, if it can take every record.
+pub spec fn makes(step: Step, input: [Record], output: [Record]) -> Bool {
+  match step {
+    :filter(condition) =>
+      output == input.filter(record => value_of(condition, record) == :bool(true))
+    :map(result) => output.size == input.size
+      and every at, record in input { value_of(result, record) == :record(output[at]) }
+    :flatten(flatten) => output.map(record => fields_of(record))
+      == input.flat_map(record => flattened(flatten, record))
+    :limit(count) => output == input[..min(count, input.size)]
+    :skip(count) => output == input[min(count, input.size)..]
+    :running(totals) => output.size == input.size and every at, record in input {
+      has_totals(output[at], fields_of(record), totals, input[..=at])
+    }
+    :sort(keys) => is_sort_of(keys, input, output)
+    :group(grouping) => is_grouping_of(grouping, input, output)
+  }
+}
+
+// What a step has passed on from these records, before its input ends.
+pub spec fn has_passed_on(step: Step, input: [Record], output: [Record]) -> Bool {
+  if step is :sort(_) | :group(_) { output.size == 0 } else { makes(step, input, output) }
+}
+
+pub spec fn flattened(flatten: Flatten, record: Record) -> [[Field]] {
+  :list(items) = value_of(flatten.items, record) else return []
+  items.value.map(item => with_field(fields_of(record), flatten.name, item))
+}
+
+pub spec fn fields_of(record: Record) -> [Field] { record.fields.value }
+
+pub spec fn with_field(fields: [Field], name: Text, value: Value) -> [Field] {
+  at = fields.find_where(field => field.name == name) else return fields + [Field { name, value }]
+  fields.with_item_at(at, Field { name, value })
+}
 
 // This is none if working it out fails.
 pub fn known_value(expression: Expression, record: Record) -> Value? {
@@ -75,6 +146,8 @@ pub spec fn is_sum_of(sum: Number, values: [Value]) -> Bool {
 // Whether `found` has each total of the records, and otherwise just the fields of `base`. The
 // parser refuses two totals of one name, and without that the last would count.
 pub spec fn has_totals(found: Record, base: [Field], totals: [Total], records: [Record]) -> Bool {
+  opaque
+
   (every at, total in totals {
     if every later in at + 1..totals.size { totals[later].name != total.name } {
       field_in(found.fields.value, total.name) is some(value)
@@ -98,6 +171,8 @@ pub spec fn sorts_before(keys: [SortKey], a: Record, b: Record) -> Bool {
 
 // No record is lost or repeated, none is after one that it sorts before, and ties keep their order.
 pub spec fn is_sort_of(keys: [SortKey], input: [Record], output: [Record]) -> Bool {
+  opaque
+
   is_permutation(output, input)
     and if buffers.comparisons_finish(keys, input) {
       output.sorted((a, b) => sorts_before(keys, a, b))
@@ -159,6 +234,8 @@ pub spec fn key_fields(grouping: Grouping, key: [Value]) -> [Field] {
 
 // There's a record for each distinct key, with that key and the totals of just its members.
 pub spec fn is_grouping_of(grouping: Grouping, input: [Record], output: [Record]) -> Bool {
+  opaque
+
   keys = distinct_keys(grouping, input)
   output.size == keys.size and every at, key in keys {
     has_totals(

@@ -18,6 +18,10 @@ type Accumulator =
 // One accumulator for each of a step's totals, in the same order.
 pub type Tally { accumulators: List<Accumulator> }
 
+// Lists of any length, for claims to range over.
+pub spec data Records { items: List<Record> }
+spec data Values { items: List<Value> }
+
 // Whether these are the totals of just these records.
 pub spec fn Tally.is_of(self, totals: [Total], records: [Record]) -> Bool {
   @accumulators.size == totals.size and every at, total in totals {
@@ -73,8 +77,8 @@ pub fn Tally.add(edit self, totals: [Total], record: Record) {
 
 // Returns the record with a field for each total.
 pub fn Tally.added_to(self, record: Record, totals: [Total]) -> Record {
-  claim every seen: List<Record> {
-    if @is_of(totals, seen) { has_totals(result, record.fields.value, totals, seen) }
+  claim every seen: Records {
+    if @is_of(totals, seen.items) { has_totals(result, record.fields.value, totals, seen.items) }
   }
 
   var fields = copy record.fields.value
@@ -85,12 +89,12 @@ pub fn Tally.added_to(self, record: Record, totals: [Total]) -> Record {
       }
     }
 
-    invariant every seen: List<Record> {
-      if @is_of(totals, seen) {
+    invariant every seen: Records {
+      if @is_of(totals, seen.items) {
         every done in 0..at {
           if every later in done + 1..at { totals[later].name != totals[done].name } {
             field_in(fields, totals[done].name) is some(value)
-              and is_total(value, totals[done].aggregate, amounts(totals[done], seen))
+              and is_total(value, totals[done].aggregate, amounts(totals[done], seen.items))
           }
         }
       }
@@ -143,8 +147,8 @@ fn as_number(value: Value, origin: Expression) -> Number {
 }
 
 fn Accumulator.value(self) -> Value {
-  claim every aggregate: Aggregate, values: List<Value> {
-    if @is_of(aggregate, values) { is_total(result, aggregate, values) }
+  claim every aggregate: Aggregate, values: Values {
+    if @is_of(aggregate, values.items) { is_total(result, aggregate, values.items) }
   }
 
   match self {
