@@ -3,7 +3,7 @@ import ./evaluate { evaluate }
 import ./group_keys { key_of, list_key }
 import ./pipeline { Grouping, SortKey }
 import ./rules {
-  can_group, distinct_keys, is_grouping_of, key_fields, key_in, members, has_value, is_sort_of,
+  can_group, distinct_keys, has_value, is_grouping_of, is_sort_of, key_fields, key_in, members,
   sorts_before, value_of,
 }
 import ./totals { Tally }
@@ -27,7 +27,12 @@ pub fn SortBuffer.add(edit self, record: Record) {
   claim succeeds == every key in @keys { has_value(key.value, record) }
   claim if succeeds { @added() == (old self).added() + [record] }
 
-  @rows.push(Row { keys: @keys.map(key => evaluate(key.value, record)), record })
+  values = @keys.map(key => evaluate(key.value, record))
+
+  // Each call that has just returned gave the value that the rules name.
+  prove every at, key in @keys { rules.known_value(key.value, record) == values[at] }
+  prove values == values_of(@keys, record)
+  @rows.push(Row { keys: values, record })
 }
 
 pub fn SortBuffer.count(self) -> Size { @rows.size }

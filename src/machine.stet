@@ -427,6 +427,12 @@ fn finish_node(take node: Node, fault: Fault?, edit results: Results) {
       match stage.status {
         :open => {
           if fault is none { feed_records(edit body, stage.operator.release()) }
+
+          // The body has now had all that this stage will pass on.
+          prove every goal: Goal {
+            if delivers(old node, ended(fault), goal) { all_deliver(body, ended(fault), goal) }
+          }
+
           finish_all(body, fault, edit results)
         }
         :done => finish_all(body, none, edit results)
