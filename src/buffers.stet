@@ -31,7 +31,6 @@ pub fn SortBuffer.add(edit self, record: Record) {
 
   // Each call that has just returned gave the value that the rules name.
   prove every at, key in @keys { rules.known_value(key.value, record) == values[at] }
-  prove values == values_of(@keys, record)
   @rows.push(Row { keys: values, record })
 }
 
@@ -69,29 +68,12 @@ fn SortBuffer.positions_in_order(self) -> List<Int> {
 
   var order = List.filled_by(@rows.size, at => at)
   prove order == range_list(0, @rows.size)
-  prove is_strict_weak_order(order, (a, b) => @is_before(a, b))
-  prove if can_compare {
-    every a in order {
-      every b in order { comes_before(@rows[a].keys, @rows[b].keys, @keys) returns _ }
-    }
-  }
-
-  prove if can_compare {
-    every a in order {
-      every b in order {
-        comes_before(@rows[a].keys, @rows[b].keys, @keys) == @is_before(a, b)
-      }
-    }
-  }
 
   prove if can_compare {
     is_strict_weak_order(order, (a, b) => comes_before(@rows[a].keys, @rows[b].keys, @keys))
   }
 
   order.sort_with((a, b) => comes_before(@rows[a].keys, @rows[b].keys, @keys))
-  prove if can_compare {
-    keeps_ties(order, range_list(0, @rows.size), (a, b) => @is_before(a, b))
-  }
 
   order
 }

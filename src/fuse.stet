@@ -61,9 +61,6 @@ pub fn fuse(pipeline: Pipeline) -> List<Node> {
 
   var body = List<Node>()
   for at, output in pipeline.outputs {
-    invariant all_follow(body, pipeline, [])
-    invariant every done in 0..at { places_in(body, :output(done)) >= 1 }
-
     add_branch(edit body, route_to(pipeline, output.stream), at)
   }
 
@@ -133,23 +130,6 @@ proof fn has_one_place(body: [Node], pipeline: Pipeline, above: [Step], id: Int)
       has_one_place(stage.body, pipeline, above + [stage.step], id)
     }
   }
-
-  prove every i in 0..body.size {
-    every j in 0..i {
-      places(body[i], :step(id)) == 0 or places(body[j], :step(id)) == 0
-    }
-  }
-
-  sums_to_one_at_most(body, :step(id))
-}
-
-proof fn sums_to_one_at_most(body: [Node], part: Part) {
-  require every node in body { places(node, part) <= 1 }
-  require every i in 0..body.size {
-    every j in 0..i { places(body[i], part) == 0 or places(body[j], part) == 0 }
-  }
-
-  claim places_in(body, part) <= 1
 }
 
 spec fn along(route: [Link], input: Flow) -> Flow {

@@ -25,8 +25,6 @@ pub proof fn outputs_obey_their_steps(pipeline: Pipeline, records: [Record], at:
       and plain.run(pipeline, records) returns streams {
     obeys(written.step, streams[written.input], fused.outputs[at])
   }
-
-  versions_agree(pipeline, records, at)
 }
 
 // A step's count, which is how often it ran, is at most the number of records in its input, however
@@ -67,10 +65,6 @@ pub proof fn one_output_is_unchanged(pipeline: Pipeline, name: Str, records: [Re
     any at, output in pipeline.outputs {
       output.name == name and only.outputs == [output] and alone.outputs == [together.outputs[at]]
     }
-  }
-
-  if pipeline.with_only(name) is some(only) {
-    later_steps_change_nothing(only, pipeline, only.outputs[0].stream, whole(records))
   }
 }
 

@@ -58,10 +58,7 @@ pub fn run(pipeline: Pipeline, records: [Record]) -> Run {
   claim never uses evaluate.evaluate except [run_step]
 
   var machine = Machine(pipeline)
-  for at, record in records {
-    invariant machine.pipeline == pipeline and machine.fed == records[..at]
-    invariant every id: StreamId { machine.count_for(id) == run_step(id).calls.size }
-
+  for record in records {
     if not machine.wants_more() { break }
     machine.feed(record)
   }

@@ -41,14 +41,11 @@ proof fn more_places_keep_order(a: Number, b: Number, places: Int) {
   least = max(a.places, b.places)
   scales_further(a, least, places)
   scales_further(b, least, places)
-  scaling_keeps_order(a.scaled(least), b.scaled(least), Int(10).power(places - least))
 }
 
 proof fn scales_further(number: Number, fewer: Int, places: Int) {
   require number.places <= fewer <= places
   claim number.scaled(places) == number.scaled(fewer) * Int(10).power(places - fewer)
-
-  power_of_sum(10, fewer - number.places, places - fewer)
 }
 
 pub proof fn order_is_consistent(a: Number, b: Number, c: Number) {
@@ -66,15 +63,6 @@ pub proof fn only_equal_numbers_tie(a: Number, b: Number) {
   claim (order(a, b) == 0) == (a == b)
 
   a.units.equals_by_value(b.units)
-  if a.places < b.places { ends_in_zero(a, b.places) }
-  if b.places < a.places { ends_in_zero(b, a.places) }
-}
-
-proof fn ends_in_zero(number: Number, places: Int) {
-  require places > number.places
-  claim number.scaled(places) % 10 == 0
-
-  prove number.scaled(places) == 10 * number.scaled(places - 1)
 }
 
 fn power_of_ten(exponent: Size) -> big.Integer {

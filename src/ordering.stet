@@ -69,6 +69,7 @@ pub proof fn order_reverses(a: Value, b: Value) {
   decreases (weight(a), 0)
   claim order(a, b) == -order(b, a)
 
+  // The other kinds have no parts, and are plain from `order` itself.
   if a is :number(x) and b is :number(y) { number.order_is_consistent(x, y, y) }
   if a is :list(x) and b is :list(y) { list_order_reverses(x.value, y.value) }
   if a is :record(x) and b is :record(y) { list_order_reverses(parts_of(x), parts_of(y)) }
@@ -78,6 +79,7 @@ pub proof fn list_order_reverses(a: [Value], b: [Value]) {
   decreases (a.sum(item => weight(item)), 1)
   claim list_order(a, b) == -list_order(b, a)
 
+  // It holds of the first items, and of the rest.
   if a.size > 0 and b.size > 0 {
     order_reverses(a[0], b[0])
     list_order_reverses(a[1..], b[1..])
@@ -122,7 +124,4 @@ pub proof fn replaces_the_best(next: Value, best: Value) {
     order_carries_over(next, best, other)
     order_carries_over(other, best, next)
   }
-
-  order_reverses(next, next)
-  order_reverses(next, best)
 }

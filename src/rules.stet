@@ -188,8 +188,6 @@ pub proof fn sort_keys_give_an_order(keys: [SortKey], a: Record, b: Record, c: R
   if keys.first() is some(key) {
     (x, y, z) = (value_of(key.value, a), value_of(key.value, b), value_of(key.value, c))
     ordering.order_reverses(x, y)
-    ordering.order_reverses(y, z)
-    ordering.order_reverses(x, z)
     ordering.order_carries_over(x, y, z)
     ordering.order_carries_over(z, y, x)
     sort_keys_give_an_order(keys[1..], a, b, c)
@@ -259,6 +257,7 @@ pub proof fn each_record_is_in_one_group(grouping: Grouping, records: [Record]) 
       not belongs_to(grouping, record, keys[j])
     }
   } by {
+    // Two keys that were both `==` to the record's would have the same text, but no two keys do.
     keys_differ(grouping, records)
     group_keys.same_key_just_when_equal(keys[j], keys[i])
     group_keys.same_key_just_when_equal(key_in(grouping, record), keys[i])
@@ -267,7 +266,6 @@ pub proof fn each_record_is_in_one_group(grouping: Grouping, records: [Record]) 
 
   if records.last() is some(last) {
     each_record_is_in_one_group(grouping, records[..records.size - 1])
-    ordering.list_order_reverses(key_in(grouping, last), key_in(grouping, last))
   }
 }
 

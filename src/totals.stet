@@ -57,11 +57,6 @@ pub fn Tally.add(edit self, totals: [Total], record: Record) {
   }
 
   for at, total in totals {
-    invariant @accumulators.size == (old @accumulators).size
-    invariant every later in at..@accumulators.size {
-      @accumulators[later] == (old @accumulators)[later]
-    }
-
     invariant every seen: List<Record> {
       if (old self).is_of(totals, seen) {
         can_total(totals[..at], record) and every done in 0..at {

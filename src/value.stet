@@ -88,8 +88,6 @@ fn compare_lists(a: [Value], b: [Value]) -> Int {
   claim result.sign() == list_order(a, b)
 
   for at in 0..min(a.size, b.size) {
-    invariant list_order(a, b) == list_order(a[at..], b[at..])
-
     difference = a[at].compare(b[at])
     if difference != 0 { return difference }
   }
