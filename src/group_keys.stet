@@ -26,8 +26,17 @@ fn write(edit out: Text, value: Value) {
   match value {
     :null => out.push('n')
     :bool(is_true) => out.push(if is_true { 't' } else { 'f' })
-    :number(number) => out.add("#{number.units.decimal()};{number.places};")
-    :text(text) => out.add("'{text.size};{text}")
+    :number(number) => {
+      out.push('#')
+      out.add(number.units.decimal())
+      out.push(';')
+      write_int(edit out, number.places)
+    }
+    :text(text) => {
+      out.push('\'')
+      write_int(edit out, text.size)
+      out.add(text)
+    }
     :list(items) => {
       out.push('[')
       write_list(edit out, items.value)
@@ -37,6 +46,13 @@ fn write(edit out: Text, value: Value) {
       write_list(edit out, record.names_and_values())
     }
   }
+}
+
+fn write_int(edit out: Text, n: Int) {
+  claim out == old out + int_key(n)
+
+  out.add_int(n)
+  out.push(';')
 }
 
 pub spec fn list_key(values: [Value]) -> [u8] {
