@@ -93,22 +93,48 @@ and `coalesce(a, b)`.
 
 ## What's proved and what's tested
 
-Proved, for every parsed pipeline and list of records on which the run finishes
-(src/guarantees.stet, and the claims of `machine.run` and `fuse.fuse`):
+The proofs hold for every parsed pipeline and list of parsed records on which the runs finish, and
+don't run out of memory. They take an expression's value, and whether it fails, from the code.
+
+**Fusing is proved to change nothing** (src/guarantees.stet, and the claims of `machine.run`,
+`fuse.fuse` and `main.run_while_reading`):
 - Each output of the fused version has the same records as the plain one, in the same order, and
-  the same failure if there is one.
+  the same failure if there is one. Every output has a place in the fused program.
+- That holds for `run` too, which feeds the fused program as it reads. When it stops early, no
+  records that it left unread could have changed an output. It hands those outputs to be printed,
+  and picks the exit code 0 just when none was cut short.
+- `--output NAME` gives that output just as a run of all the outputs does.
 - Adding steps and outputs, with whatever limits, never changes an output that was already there.
-  `limit n` passes on exactly the first n records.
-- The fused program never has the same step twice after the same chain of steps, and gives no step
-  more records than the plain version does.
+- The fused program never has the same step twice after the same chain of steps, and runs no step
+  more times than its input has records. The count that's kept for a step is the number of times
+  that its code was really called.
 
-That every output has a place in the fused program is checked on every run.
+**Each step is proved to follow its rule.** Both versions share the steps' code, so src/rules.stet
+states the rules without it, and `plain.run` claims them:
+- `filter`, `map`, `flatten`, `limit` and `skip` pass on just what the table above says.
+- `sort` loses and repeats no record. Its records are in order and ties keep theirs, given that
+  comparing any two of them would finish.
+- `group` puts each record in exactly one group, and two keys share a group just when they're `==`.
+  Groups come in order of first appearance, each with its key and the totals of just its records.
+- In `running` and `group`, counts and sums are exact, `min` and `max` are the least and greatest
+  values, `collect` has them all in order, and `avg` divides the exact sum by the count.
+- A step fails on the first record that it can't work on, and on no other. It keeps the records
+  before that, except that a sort or a group passes on none.
+- Values are in one consistent order, which `==` follows, and numbers compare by their exact values.
 
-Only tested:
-- What each step other than `limit` does with its records. Both versions share that code, so it's
-  tested by examples, and against a separate model in Python on 600 random pipelines.
-- That the printed loops are the program that runs. For those pipelines, in which no step fails,
-  they're run as Python, and have to give the same records and run each step as often.
-- That limits stop work early, that only sorts and groups hold records, and the explanations.
-- The loop in which `run` feeds the proved machine as it reads. `compare` uses the proved loop.
-- Parsing, arithmetic, reading and printing records, and the exit codes.
+**Only tested:**
+- What expressions come to, apart from that order, and the division in `avg`. So too that records
+  compare by their fields in order of name, and where a total goes among a record's fields.
+  test/against_model.py runs 1,500 random pipelines against a separate model in Python, with every
+  operator, function and total, on nulls, fractions, text, lists, records and values of the wrong
+  kind. It checks each output, each failure's record, and the exit code.
+- That the printed loops are the program that runs. test/printed_loops.py runs them for those
+  pipelines and 600 more, and they have to give the same records, read as many, and run each step
+  as often. They don't show what follows a failure, so if there's one, each output's loops are
+  printed and run alone, up to it.
+- That `run` holds records only in sorts, groups and outputs. test/memory.py measures its peak
+  memory on 400,000 records, for six pipelines with small outputs.
+- That limits stop work early, the explanations, and `compare`'s report and exit code.
+- Parsing, reading and printing records, the wording of failures, and the exit code for bad input.
+
+The scripts need python3.
