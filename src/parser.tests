@@ -83,3 +83,13 @@ test "a chain is refused if its values could nest too deeply for the stack" {
   expect mistake("source s output a = s{wrap.repeat(999)}")
     == "54:3: together, this chain's expressions are nested too deeply"
 }
+
+test "a step that isn't finished can't take the next output's keyword for a field" {
+  expect mistake("source s\noutput a = s | sort by x,\noutput b = s | limit 1")
+    == "3:1: the statement before this output isn't finished"
+}
+
+test "a stream can be named desc, even after a sort" {
+  parsed = parse("source s\nasc = s | sort by x\ndesc = s | sort by x desc\noutput desc")
+  expect parsed.steps.map(written => written.step.text()) == ["sort by x", "sort by x desc"]
+}
