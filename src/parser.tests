@@ -93,3 +93,28 @@ test "a stream can be named desc, even after a sort" {
   parsed = parse("source s\nasc = s | sort by x\ndesc = s | sort by x desc\noutput desc")
   expect parsed.steps.map(written => written.step.text()) == ["sort by x", "sort by x desc"]
 }
+
+fn parsed_or_none(text: Str) -> Pipeline? {
+  parse(text) catch _ { return none }
+}
+
+// Each chain is cut off at every character, so most of them aren't finished.
+test "the next statement never changes a chain, or whether it's accepted" {
+  chain = each(
+    "s | filter not a.b and c or -d < 1 | limit 10",
+    "s | map a if b else \{c, **d} | skip 1",
+    "s | flatten a | flatten b[0] as c",
+    "s | running \{n: count()} | sort by a, b desc, c asc",
+    "s | group by a, b: c + 1 \{n: sum(d)}",
+  )
+  first = "source s output first = {chain.first_bytes(each(0..=chain.size))}"
+  name = each("next", "as", "asc", "desc", "by", "limit")
+  (next, outputs) =
+    each(("output {name} = s", ["first", name]), ("{name} = s output {name}", ["first", name]))
+
+  together = parsed_or_none(first + each(" ", "\n", "  # a comment\n\n  ") + next)
+  expect together?.steps == parsed_or_none(first)?.steps
+  if together is some(both) {
+    expect both.outputs.map(output => output.name[..]) == outputs
+  }
+}
