@@ -63,8 +63,8 @@ out what happens when a step fails.
 ## The language
 
 A file starts with `source NAME`. `NAME = NAME | STEP | STEP ...` names a stream, and `output`
-before that, or before a name alone, makes it an output. Line breaks are free, and `#` starts a
-comment.
+before that, or before a name alone, makes it an output. Line breaks are free, except that
+`output NAME =` on one line is always a new output. `#` starts a comment.
 
 | Step | What it passes on |
 |-|-|

@@ -45,6 +45,10 @@ fn parse_name(edit input: Scanner) -> Text {
 fn Parser.parse_statement(edit self) {
   start = next_offset(edit @input)
   if eat_keyword(edit @input, "source") { fail @input.error_at(start, "a file has one source") }
+  if swallowed_output(@input.text[..start]) is some(at) {
+    fail @input.error_at(at, "the statement before this output isn't finished")
+  }
+
   is_output = eat_keyword(edit @input, "output")
   name_start = next_offset(edit @input)
   name = parse_name(edit @input)
@@ -65,6 +69,21 @@ fn Parser.parse_statement(edit self) {
   }
 
   @outputs.push(Output { name, stream: @chain_named(name, name_start).stream })
+}
+
+// A statement that isn't finished reads the next one's `output` as a field or a name. Given the
+// text before a statement, this finds an `output` that's just ahead of it on the same line.
+fn swallowed_output(before: Str) -> Size? {
+  front = try before.trim_end().strip_suffix("output")
+  if before[front.size..].has('\n') { return none }
+  if front.bytes.last() is some(byte) and name_bytes.has(byte) { none } else { front.size }
+}
+
+// Reads a word that a step can end without, unless it's the name that the next statement defines.
+fn eat_optional_word(edit input: Scanner, word: Str) -> Bool {
+  var ahead = copy input
+  if eat_keyword(edit ahead, word) and ahead.eat_token("=") { return false }
+  eat_keyword(edit input, word)
 }
 
 fn Parser.chain_named(self, name: Str, start: Size) -> Chain {
@@ -117,7 +136,7 @@ fn parse_step(edit input: Scanner) -> Step {
 
 fn parse_flatten(edit input: Scanner) -> Flatten {
   items = parse_expression(edit input)
-  if eat_keyword(edit input, "as") { return Flatten { items, name: parse_name(edit input) } }
+  if eat_optional_word(edit input, "as") { return Flatten { items, name: parse_name(edit input) } }
   :field(_, name) = items else fail input.error("expected \"as\" and a name for each item")
   Flatten { items, name }
 }
@@ -134,7 +153,8 @@ fn parse_sort_keys(edit input: Scanner) -> List<SortKey> {
   var keys = List<SortKey>()
   loop {
     value = parse_expression(edit input)
-    is_descending = not eat_keyword(edit input, "asc") and eat_keyword(edit input, "desc")
+    is_descending =
+      not eat_optional_word(edit input, "asc") and eat_optional_word(edit input, "desc")
     keys.push(SortKey { value, is_descending })
     if not input.eat_token(",") { return keys }
   }

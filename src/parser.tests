@@ -118,3 +118,9 @@ test "the next statement never changes a chain, or whether it's accepted" {
     expect both.outputs.map(output => output.name[..]) == outputs
   }
 }
+
+test "a chain can end in a field named output" {
+  ending = each("output\n", "output  # the output\n", "(output) ", "last_output ")
+  parsed = parse("source s a = s | sort by {ending}b = a output b")
+  expect parsed.outputs == [Output { name: "b", stream: 1 }]
+}
