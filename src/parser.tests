@@ -124,3 +124,8 @@ test "a chain can end in a field named output" {
   parsed = parse("source s a = s | sort by {ending}b = a output b")
   expect parsed.outputs == [Output { name: "b", stream: 1 }]
 }
+
+test "a map can't lose a field to another of the same name" {
+  expect mistake("source s\noutput a = s | map \{customer.name, product.name}")
+    == "2:20: two fields are named \"name\""
+}
