@@ -129,3 +129,30 @@ test "a map can't lose a field to another of the same name" {
   expect mistake("source s\noutput a = s | map \{customer.name, product.name}")
     == "2:20: two fields are named \"name\""
 }
+
+test "wherever fields are listed, they're accepted just when their names all differ" {
+  spellings: List<(Str, Str)> = [
+    ("a", "a"),
+    ("a", "x.a"),
+    ("a", `"\u0061": 1`),
+    ("b", "b: a"),
+    ("c", "it.c"),
+    ("A", "A"),
+  ]
+  fields = [each(spellings), each(spellings), each(spellings)]
+  written = fields.map(field => field.1)
+  step = each(
+    "map \{{written.join(", ")}}",
+    "map \{{written.join(", **it, ")}}",
+    "filter x == [\{inner: \{{written.join(", ")}}}]",
+    "group by {written.join(", ")}",
+    "group by {written[..2].join(", ")} \{{fields[2].0}: count()}",
+    "running \{{fields.map(field => "{field.0}: count()").join(", ")}}",
+  )
+  found = mistake("source s output a = s | {step}")
+  if Set.of(fields.map(field => copy field.0)).size == 3 {
+    expect found == "no mistake"
+  } else {
+    expect found.contains(": two fields are named ")
+  }
+}
