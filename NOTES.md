@@ -27,6 +27,8 @@
 - Values sort in this order: null, false, true, numbers, text by code point, lists, records. `min`
   and `max` use the same order, but `<` fails on values of different kinds.
 - The order of a record's fields is kept, but doesn't matter to `==`, sorting or grouping.
+- Two fields that are written in one record, group or `running` can't have the same name, as in
+  `{customer.name, product.name}`. Where `**` brings in a name that's also there, the later wins.
 - With no values, `sum` and `count` are 0, and `avg`, `min` and `max` are null.
 - Numbers are printed in their shortest plain form, so 1.50 is 1.5 and 1e3 is 1000. A half is
   rounded away from zero, and `%` has the sign of its divisor. `+` also joins texts.

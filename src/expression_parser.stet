@@ -114,11 +114,8 @@ fn parse_atom(edit input: Scanner) -> Expression {
   }
 
   if input.eat_token("[") { return :list(parse_list(edit input, "]")) }
-  if input.eat_token("\{") {
-    return :record(parse_items(edit input, "}", (edit rest) => parse_member(edit rest)))
-  }
-
   match input.skip_to_token() {
+    some('{') => :record(parse_members(edit input))
     some('"') => :constant(:text(parse_text(edit input)))
     some('0'..='9') => :constant(:number(parse_number(edit input)))
     else => parse_word(edit input)
@@ -171,6 +168,25 @@ fn parse_text(edit input: Scanner) -> Text {
 
   json.unquote(input.text_since(start))
     else fail input.error_at(start, "this text isn't closed, or has a bad escape")
+}
+
+// A field may replace one that `**` brings in, but not one that's written beside it.
+fn parse_members(edit input: Scanner) -> List<Member> {
+  start = input.offset()
+  input.expect_token("\{")
+  members = parse_items(edit input, "}", (edit rest) => parse_member(edit rest))
+  names: List<Text> =
+    members.filter_map(member => if member is :named(named) { named.name } else { none })
+  check_names_differ(names, input, start)
+  members
+}
+
+pub fn check_names_differ(names: [Text], input: Scanner, start: Size) {
+  for at, name in names {
+    if names[..at].has(name) {
+      fail input.error_at(start, "two fields are named \"{name}\"")
+    }
+  }
 }
 
 fn parse_member(edit input: Scanner) -> Member {

@@ -1,7 +1,9 @@
 // Reads a pipeline file.
 import scan { Scanner }
 import ./expression { Named, name_bytes }
-import ./expression_parser { eat_keyword, expect_keyword, next_offset, parse_expression }
+import ./expression_parser {
+  check_names_differ, eat_keyword, expect_keyword, next_offset, parse_expression,
+}
 import ./pipeline {
   Aggregate, Flatten, Grouping, Output, Pipeline, SortKey, Step, StreamId, Total, WrittenStep,
 }
@@ -206,12 +208,4 @@ fn parse_total(edit input: Scanner) -> Total {
   of = parse_expression(edit input)
   input.expect_token(")")
   Total { name, aggregate, of }
-}
-
-fn check_names_differ(names: [Text], input: Scanner, start: Size) {
-  for at, name in names {
-    if names[..at].has(name) {
-      fail input.error_at(start, "two fields are named \"{name}\"")
-    }
-  }
 }
