@@ -19,6 +19,15 @@ END
 try_all many
 echo '{"k":0,"t":125250500}' | diff - out
 
+# Counting the words of one long text takes about a second.
+echo "{\"body\":\"$(repeated 500000 'to be or not to be ')\"}" > book
+cat > large.pipe <<'END'
+source s
+output top = s | flatten split(body, " ") as word | group by word {n: count()} | limit 1
+END
+timeout 60 "$PROGRAM" run large.pipe book > out
+echo '{"word":"to","n":1000000}' | diff - out
+
 # The longest chain, with the tallest expression at its end.
 head -n 3 many > few
 for step in 'flatten [n] as n' 'limit 5' 'sort by n'; do
