@@ -1,6 +1,8 @@
 #!/usr/bin/env python3
 """Measures the memory that `run` takes in the built program, $PROGRAM, to check that it holds
-records only in sorts, groups and outputs. The counts that `compare` prints are the steps' own."""
+records only in sorts, groups and outputs. The counts that `compare` prints are the steps' own.
+It also checks that records share a large value, however many of them hold it."""
+import json
 import os
 import subprocess
 import sys
@@ -42,6 +44,25 @@ GROWING = {
     "a group that collects": (1, "output a = s | group {all: collect(it)} | map {n: len(all)}"),
 }
 
+# Each is about 100 KB, and 2,000 records will hold it.
+LARGE_VALUES = {
+    "text": "word " * 20_000,
+    "list": list(range(20_000)),
+    "record": {f"field{at}": at for at in range(5_000)},
+}
+
+# The ways that a step can pass on a value without changing it.
+PASSING = [
+    "filter true",
+    "map {**it, n: 1}",
+    'map {i, a: large, b: inner.large, c: it["large"], d: [large][0], e: [large], f: {large}}',
+    "map {i, a: coalesce(null, large), b: large if true else null}",
+    "flatten [large] as item",
+    "running {a: min(large if i == 0 else null), b: max(large if i == 0 else null)}",
+    "sort by i, large",
+    "group by i {a: min(large), b: max(large), c: collect(large)}",
+]
+
 
 def peak_mb(line_count, statements):
     with open("case.pipe", "w") as file:
@@ -64,3 +85,12 @@ for cases, should_grow in [(FLAT, False), (GROWING, True)]:
         extra = peak_mb(*case) - baseline
         print(f"{extra:6.1f} MB more for {title}")
         assert extra > 10 * MARGIN_MB if should_grow else extra < MARGIN_MB, title
+
+for kind, large in LARGE_VALUES.items():
+    with open("records.jsonl", "w") as records:
+        json.dump({"large": large, "inner": {"large": large}, "i": list(range(2000))}, records)
+    for step in PASSING:
+        chain = f"s | flatten i | {step} | group {{all: collect(it)}} | filter len(all) == 2000"
+        extra = peak_mb(1, f"output a = {chain} | map {{}}") - baseline
+        print(f"{extra:6.1f} MB more for a large {kind}, through {step}")
+        assert extra < MARGIN_MB, f"a large {kind} is copied by {step}"
