@@ -4,7 +4,7 @@ import unicode
 import ./expression { Binary, Expression, Function, Member }
 import ./number { Number }
 import ./ordering
-import ./value { Field, Record, Value, set_field }
+import ./value { Field, Record, Value, set_field, text_value }
 
 pub data BadValue { reason: Text }
 
@@ -13,7 +13,7 @@ pub fn evaluate(expression: Expression, record: Record) -> Value {
     :constant(value) => value
     :current => :record(record)
     :field(:current, name) => record.get(name)
-    :field(owner, name) => look_up(evaluate(owner, record), :text(name), expression)
+    :field(owner, name) => look_up(evaluate(owner, record), text_value(name), expression)
     :index(owner, key) => look_up(evaluate(owner, record), evaluate(key, record), expression)
     :negative(inner) => match evaluate(inner, record) {
       :null => :null
@@ -69,7 +69,7 @@ fn connect(left: Expression, right: Expression, record: Record, deciding: Bool) 
 fn look_up(owner: Value, key: Value, whole: Expression) -> Value {
   match (owner, key) {
     (:null, _) | (_, :null) => :null
-    (:record(record), :text(name)) => record.get(name)
+    (:record(record), :text(name)) => record.get(name.value)
     (:list(items), :number(number)) if number.to_nearest_int() is some(position) =>
       items.value.get(if position < 0 { position + items.value.size } else { position }) else :null
     else => fail unusable(whole, [owner, key])
@@ -93,7 +93,7 @@ fn combine(operator: Binary, left: Value, right: Value, whole: Expression) -> Va
     (:at_most, _, _) => :bool(left.compare(right) <= 0)
     (:greater, _, _) => :bool(left.compare(right) > 0)
     (:at_least, _, _) => :bool(left.compare(right) >= 0)
-    (:plus, :text(a), :text(b)) => :text(a + b)
+    (:plus, :text(a), :text(b)) => text_value(a.value + b.value)
     (:plus, :number(a), :number(b)) => checked(a.plus(b), whole)
     (:minus, :number(a), :number(b)) => checked(a.minus(b), whole)
     (:times, :number(a), :number(b)) => checked(a.times(b), whole)
@@ -118,16 +118,16 @@ fn call(function: Function, arguments: [Value], whole: Expression) -> Value {
     (:coalesce, [first, second]) => if first is :null { second } else { first }
     (:contains, [:list(items), wanted]) => :bool(items.value.any(item => item.compare(wanted) == 0))
     _ if arguments.has(:null) => :null
-    (:contains, [:text(text), :text(part)]) => :bool(text.contains(part))
-    (:len, [:text(text)]) => :number(Number.from_int(text.char_count()))
+    (:contains, [:text(text), :text(part)]) => :bool(text.value.contains(part.value))
+    (:len, [:text(text)]) => :number(Number.from_int(text.value.char_count()))
     (:len, [:list(items)]) => :number(Number.from_int(items.value.size))
-    (:lower, [:text(text)]) => :text(unicode.lower(text))
+    (:lower, [:text(text)]) => text_value(unicode.lower(text.value))
     (:split, [:text(text), :text(separator)]) => {
-      if separator.is_empty() {
+      if separator.value.is_empty() {
         fail BadValue { reason: "{whole.text()} has an empty separator" }
       }
 
-      :list(Frozen.of(text.split_text(separator).map(part => Value.text(part))))
+      :list(Frozen.of(text.value.split_text(separator.value).map(part => text_value(part))))
     }
     (:round, [:number(number), :number(places)]) => {
       count = places.to_nearest_int() else fail bad_places(whole)

@@ -3,6 +3,7 @@ import json
 import scan { Scanner }
 import ./expression { Binary, Expression, Function, Level, Member, Named, name_bytes }
 import ./number { Number }
+import ./value { text_value }
 
 // Everything that walks an expression recurses, so its height has to fit on the stack.
 const max_height = 1000
@@ -116,7 +117,7 @@ fn parse_atom(edit input: Scanner) -> Expression {
   if input.eat_token("[") { return :list(parse_list(edit input, "]")) }
   match input.skip_to_token() {
     some('{') => :record(parse_members(edit input))
-    some('"') => :constant(:text(parse_text(edit input)))
+    some('"') => :constant(text_value(parse_text(edit input)))
     some('0'..='9') => :constant(:number(parse_number(edit input)))
     else => parse_word(edit input)
   }

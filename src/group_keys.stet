@@ -34,8 +34,8 @@ fn write(edit out: Text, value: Value) {
     }
     :text(text) => {
       out.push('\'')
-      write_int(edit out, text.size)
-      out.add(text)
+      write_int(edit out, text.value.size)
+      out.add(text.value)
     }
     :list(items) => {
       out.push('[')
@@ -69,7 +69,7 @@ spec fn value_key(value: Value) -> [u8] {
     :null => ['n']
     :bool(is_true) => if is_true { ['t'] } else { ['f'] }
     :number(number) => ['#'] + int_key(number.units.value()) + int_key(number.places)
-    :text(text) => ['\''] + int_key(text.size) + text.bytes
+    :text(text) => ['\''] + int_key(text.value.size) + text.value.bytes
     :list(items) => ['['] + list_key(items.value)
     :record(record) => ['('] + list_key(parts_of(record))
   }
@@ -114,7 +114,7 @@ proof fn value_keys_match(a: Value, after_a: [u8], b: Value, after_b: [u8]) {
 
   // A text starts with its size, so nothing in it can pass for its end.
   if a is :text(x) and b is :text(y) {
-    int_keys_match(x.size, x.bytes + after_a, y.size, y.bytes + after_b)
+    int_keys_match(x.value.size, x.value.bytes + after_a, y.value.size, y.value.bytes + after_b)
   }
 
   if a is :list(x) and b is :list(y) { list_keys_match(x.value, after_a, y.value, after_b) }

@@ -11,7 +11,7 @@ pub spec fn order(a: Value, b: Value) -> Int {
     (:null, :null) => 0
     (:bool(x), :bool(y)) => if x == y { 0 } else if y { -1 } else { 1 }
     (:number(x), :number(y)) => number.order(x, y)
-    (:text(x), :text(y)) => if x == y { 0 } else if x < y { -1 } else { 1 }
+    (:text(x), :text(y)) => if x.value == y.value { 0 } else if x.value < y.value { -1 } else { 1 }
     (:list(x), :list(y)) => list_order(x.value, y.value)
     (:record(x), :record(y)) => list_order(parts_of(x), parts_of(y))
     else => if rank(a) < rank(b) { -1 } else { 1 }

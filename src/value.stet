@@ -4,13 +4,16 @@ import ./number { Number }
 import ./ordering { list_order, weight }
 import ./rules { field_in }
 
+// Copies of a value share whatever could be large, since a flatten makes one for each of its items.
 pub type Value =
   | null
   | bool(Bool)
   | number(Number)
-  | text(Text)
+  | text(Frozen<Text>)
   | list(Frozen<List<Value>>)
   | record(Record)
+
+pub fn text_value(take text: Text) -> Value { :text(Frozen.of(text)) }
 
 pub data Field { name: Text, value: Value }
 
@@ -73,7 +76,7 @@ pub fn Value.compare(self, other: Value) -> Int {
   match (self, other) {
     (:bool(a), :bool(b)) => order_of(a, b)
     (:number(a), :number(b)) => a.compare(b)
-    (:text(a), :text(b)) => order_of(a, b)
+    (:text(a), :text(b)) => order_of(a.value, b.value)
     (:list(a), :list(b)) => compare_lists(a.value, b.value)
     (:record(a), :record(b)) => compare_lists(a.names_and_values(), b.names_and_values())
     else => Int(@kind()) - Int(other.kind())
@@ -99,7 +102,7 @@ pub fn Record.names_and_values(self) -> List<Value> {
   claim result.sum(part => weight(part)) < weight(:record(self))
 
   var parts = List<Value>()
-  for field in @fields_by_name() { parts.extend([:text(field.name), field.value]) }
+  for field in @fields_by_name() { parts.extend([text_value(field.name), field.value]) }
   parts
 }
 
@@ -110,7 +113,7 @@ fn Value.write(self, edit out: Text) {
     :null => out.add("null")
     :bool(is_true) => out.add(if is_true { "true" } else { "false" })
     :number(number) => out.add("{number}")
-    :text(text) => json.quote_into(edit out, text)
+    :text(text) => json.quote_into(edit out, text.value)
     :list(items) => {
       out.push('[')
       for at, item in items.value {
@@ -160,7 +163,7 @@ fn from_json(node: json.Node) -> Value {
     :bool(is_true) => :bool(is_true)
     :number(text) =>
       :number(Number.parse(text) else fail BadRecord { reason: "a number has too many digits" })
-    :text(text) => :text(text)
+    :text(text) => text_value(text)
     :list(items) => :list(Frozen.of(items.map(item => from_json(item))))
     :object(members) => :record(Record.of(members.map(member => Field {
       name: member.name,
