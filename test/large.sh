@@ -28,6 +28,12 @@ END
 timeout 60 "$PROGRAM" run large.pipe book > out
 echo '{"word":"to","n":1000000}' | diff - out
 
+# A record with very many fields takes about a second.
+echo "{$(seq 500000 | sed 's/.*/"f&":&/' | paste -s -d , -)}" > wide
+echo 'source s output a = s | map {first: 0, **it} | map {f500000}' > large.pipe
+timeout 60 "$PROGRAM" run large.pipe wide > out
+echo '{"f500000":500000}' | diff - out
+
 # The longest chain, with the tallest expression at its end.
 head -n 3 many > few
 for step in 'flatten [n] as n' 'limit 5' 'sort by n'; do
