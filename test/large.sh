@@ -28,11 +28,20 @@ END
 timeout 60 "$PROGRAM" run large.pipe book > out
 echo '{"word":"to","n":1000000}' | diff - out
 
-# A record with very many fields takes about a second.
+# However a step reads, builds or compares a record with very many fields, it takes a second or two.
 echo "{$(seq 500000 | sed 's/.*/"f&":&/' | paste -s -d , -)}" > wide
-echo 'source s output a = s | map {first: 0, **it} | map {f500000}' > large.pipe
-timeout 60 "$PROGRAM" run large.pipe wide > out
-echo '{"f500000":500000}' | diff - out
+while read -r steps; do
+  echo "source s output a = s | $steps | limit 1 | map {f500000}" > large.pipe
+  timeout 60 "$PROGRAM" run large.pipe wide > out || { echo "failed or too slow: $steps"; exit 1; }
+  echo '{"f500000":500000}' | diff - out
+done <<'END'
+map {**it, f500000: 0, **it}
+map {first: 0, **it}
+map {**it, last: 0}
+filter it == it and contains([it], it)
+flatten [1, 2] as i | running {most: max(it)} | sort by it
+flatten [1, 1] as i | group by whole: it {all: collect(it)} | map whole
+END
 
 # The longest chain, with the tallest expression at its end.
 head -n 3 many > few
