@@ -4,7 +4,7 @@ import unicode
 import ./expression { Binary, Expression, Function, Member }
 import ./number { Number }
 import ./ordering
-import ./value { Field, Record, Value, set_field, text_value }
+import ./value { Field, Record, Value, set_field, set_fields, text_value }
 
 pub data BadValue { reason: Text }
 
@@ -149,10 +149,7 @@ fn build_record(members: [Member], record: Record) -> Record {
       :named(named) => set_field(edit fields, named.name, evaluate(named.value, record))
       :spread(inner) => match evaluate(inner, record) {
         :null => {}
-        :record(other) if fields.is_empty() => fields.extend(other.fields.value)
-        :record(other) => for field in other.fields.value {
-          set_field(edit fields, field.name, field.value)
-        }
+        :record(other) => set_fields(edit fields, other)
         other => fail wrong_kind(inner, other, "a record")
       }
     }

@@ -41,6 +41,21 @@ pub fn set_field(edit fields: List<Field>, name: Str, take value: Value) {
   }
 }
 
+// Sets each of the record's fields as `set_field` would, without a search through them all for
+// each.
+pub fn set_fields(edit fields: List<Field>, record: Record) {
+  var positions = Map<Text, Size>()
+  for at, field in fields { positions[field.name] = at }
+
+  // A record's names all differ, so those that are added needn't be looked up again.
+  for field in record.fields.value {
+    match positions.get(field.name) {
+      some(at) => fields[at].value = field.value
+      none => fields.push(field)
+    }
+  }
+}
+
 pub fn Record.with_field(self, name: Str, take value: Value) -> Record {
   var fields = copy @fields.value
   set_field(edit fields, name, value)

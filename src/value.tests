@@ -39,3 +39,21 @@ test "neither the order of fields nor the spelling of a number matters" {
   expect Value.record(a).compare(:record(b)) == 0
   expect key_of([:record(a)]) == key_of([:record(b)])
 }
+
+// There are few names, so that the two records often have some in common.
+fn record_from(pairs: [(u8, Bool)]) -> Record {
+  var fields = List<Field>()
+  for (name, is_true) in pairs { set_field(edit fields, "f{name % 8}", :bool(is_true)) }
+  Record.of(fields)
+}
+
+test "setting a record's fields together is the same as one at a time" (
+  first: List<(u8, Bool)>,
+  second: List<(u8, Bool)>,
+) {
+  added = record_from(second)
+  var together = copy record_from(first).fields.value, one_by_one = copy together
+  set_fields(edit together, added)
+  for field in added.fields.value { set_field(edit one_by_one, field.name, field.value) }
+  expect together == one_by_one
+}
