@@ -58,11 +58,18 @@ table SampleStep | text: Str {
 
 data Definition { input: u8, steps: List<SampleStep>, is_output: Bool }
 
+// Each `repeat` doubles the records, so a chain of nothing else would make millions.
+const max_repeats = 6
+
 fn pipeline_of(definitions: [Definition]) -> Pipeline {
-  var text = "source s0"
+  var text = "source s0", repeats = 0
   for at, definition in definitions {
     text.add("\ns{at + 1} = s{Int(definition.input) % (at + 1)}")
-    for step in definition.steps.first_items(4) { text.add(" | {step.text}") }
+    for step in definition.steps.first_items(4) {
+      if step is :repeat { repeats += 1 }
+      if step is not :repeat or repeats <= max_repeats { text.add(" | {step.text}") }
+    }
+
     if definition.is_output { text.add("\noutput s{at + 1}") }
   }
 
