@@ -8,7 +8,26 @@
   ends only the outputs below that step, and each keeps the records that came before it. An output
   whose limit was already full hasn't failed.
 - **Is the loop program for a person or a machine?** It's printed for a person, in the style of
-  Python, and this tool runs it. It doesn't come with a library that would run it elsewhere.
+  Python, and this tool runs it. It doesn't come with a library that would run it elsewhere. It
+  leaves out what follows a failure, since showing that would put a `try` around each step.
+- **Should `run` print records as it makes them?** It holds every output until it ends, which takes
+  about ten times their size as JSON, so a lone `filter` on an endless source prints nothing and
+  fills the memory. Printing as it goes would mend that for a single output, but a bad line would
+  then leave part of an output behind.
+- **Should a bad line spare the outputs that were already full?** It ends the command with no
+  output. So an output with a limit can succeed under `--output`, which stops before that line, and
+  be lost when another output needs to read on. The line could instead fail just the open outputs.
+- **Should `sum`, `avg` and `round` fail past 1,000 digits, as `+` does?** They give the answer,
+  which can be a few digits longer, as for the sum of 9e999 and 9e999. This tool then refuses that
+  number as input.
+- **Should `flatten order.items` replace the inner list?** It's short for
+  `flatten order.items as items`, so `order` is unchanged, and any field `items` is overwritten. It
+  could instead replace the inner list, or be refused without `as`.
+- **Should `coalesce` skip its second argument if the first isn't null, as in SQL?** It works out
+  both, so `coalesce(price, total / count)` fails on a count of 0 even where there's a price.
+- **Should half of a surrogate pair, such as `"\ud800"`, be refused?** It's read as U+FFFD with no
+  warning, so two texts that differ only there are `==`. Refusing would stop a run on text that
+  another program cut in the middle of an emoji.
 
 ## Rules that must always hold
 1. Each output of the fused program has exactly the records of the plain one, in the same order.
@@ -29,6 +48,8 @@
 - The order of a record's fields is kept, but doesn't matter to `==`, sorting or grouping.
 - Two fields that are written in one record, group or `running` can't have the same name, as in
   `{customer.name, product.name}`. Where `**` brings in a name that's also there, the later wins.
+- `contains` looks in a list by `==`, so it gives true or false even for null.
+- A number in a pipeline has no exponent, though one in a record may.
 - With no values, `sum` and `count` are 0, and `avg`, `min` and `max` are null.
 - Numbers are printed in their shortest plain form, so 1.50 is 1.5 and 1e3 is 1000. A half is
   rounded away from zero, and `%` has the sign of its divisor. `+` also joins texts.
@@ -38,7 +59,8 @@
   that it needs.
 - The spec gives no limits. These are there so that no input overflows the stack, and no number
   fills the memory:
-  - A number has up to 1,000 digits on each side of the point, and an input record nests 100 deep.
+  - A number that's read, or made by `+ - * / %`, has up to 1,000 digits on each side of the point.
+  - An input record nests 100 deep.
   - A chain has up to 1,000 steps from the source.
   - An expression nests about 200 deep, and has about 1,000 operators in a row. The expressions
     that build a chain's records nest 10,000 deep in all.

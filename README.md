@@ -17,11 +17,12 @@ group. The outputs are held too: `run` keeps all of their records in memory unti
   and a single one is plain JSON Lines. It stops reading as soon as no output needs more.
 
 So `run` needs memory for its outputs as well as its buffers, and "no buffer" from `compile` is only
-about the lists between steps. A lone `filter` that passed 1,000,000 orders (148 MB) took 1.2 GB,
+about the lists between steps. A lone `filter` that passed 1,000,000 orders (144 MB) took 1.4 GB,
 where a `group` of them took 13 MB. `compare` also holds the input, and every plain list.
 
 Records are JSON Lines, from a file or standard input. The exit code is 1 if a step failed on a
-record, 2 for a mistake in the command, the pipeline or the records, and 3 if the versions differ.
+record, 2 for a mistake in the command, the pipeline or the records, or if reading or writing
+failed, and 3 if the versions differ.
 
 ## An example
 
@@ -94,7 +95,8 @@ and `coalesce(a, b)`.
 ## What's proved and what's tested
 
 The proofs hold for every parsed pipeline and list of parsed records on which the runs finish, and
-don't run out of memory. They take an expression's value, and whether it fails, from the code.
+don't run out of memory. They take an expression's value, and whether it fails, from the code. They
+say nothing of speed, or of input with a bad line, which ends the command if it's reached.
 
 **Fusing is proved to change nothing** (src/guarantees.stet, and the claims of `machine.run`,
 `fuse.fuse` and `main.run_while_reading`):
@@ -120,11 +122,11 @@ states the rules without it, and `plain.run` claims them:
   values, `collect` has them all in order, and `avg` divides the exact sum by the count.
 - A step fails on the first record that it can't work on, and on no other. It keeps the records
   before that, except that a sort or a group passes on none.
-- Values are in one consistent order, which `==` follows, and numbers compare by their exact values.
+- Sorting, `min`, `max` and `==` use one consistent order of values, where numbers compare exactly.
 
 **Only tested:**
-- What expressions come to, apart from that order, and the division in `avg`. So too that records
-  compare by their fields in order of name, and where a total goes among a record's fields.
+- What expressions come to, including `<` and `>`, and the division in `avg`. So too that records
+  compare by their fields in order of name, and the order of the fields after `running` or `group`.
   test/against_model.py runs 1,500 random pipelines against a separate model in Python, with every
   operator, function and total, on nulls, fractions, text, lists, records and values of the wrong
   kind. It checks each output, each failure's record, and the exit code.
@@ -133,7 +135,9 @@ states the rules without it, and `plain.run` claims them:
   as often. They don't show what follows a failure, so if there's one, each output's loops are
   printed and run alone, up to it.
 - That `run` holds records only in sorts, groups and outputs. test/memory.py measures its peak
-  memory on 400,000 records, for six pipelines with small outputs.
+  memory on 400,000 records, for six pipelines with small outputs. It also checks that the records
+  which hold one large value share it.
+- That a very long text or a very wide record takes seconds, in test/large.sh.
 - That limits stop work early, the explanations, and `compare`'s report and exit code.
 - Parsing, reading and printing records, the wording of failures, and the exit code for bad input.
 
