@@ -7,55 +7,79 @@ import subprocess
 import sys
 
 from mixed_cases import mixed_case
-from model import to_json
+from model import BAD_LINE, to_json
 
 
 def fuse(case, command, *options):
     return subprocess.run(
         [os.environ["PROGRAM"], command, "case.pipe", *options],
-        input=case.input, capture_output=True, encoding="utf-8",
+        input=case.input, capture_output=True, encoding="utf-8", errors="surrogateescape",
     )
 
 
-def check_failures(done, outputs):
-    expected = [
-        (name, str(len(stream.records)), to_json(stream.failed_on))
-        for name, stream in outputs.items() if stream.failed_on is not None
-    ]
-    report = r"fuse: (\w+) stopped after (\d+) records?: .+\n  in the record (.+)\n"
-    assert re.fullmatch(f"(?:{report})*", done.stderr), done.stderr
-    assert re.findall(report, done.stderr) == expected, f"{done.stderr}\nin place of {expected}"
-    assert done.returncode == (1 if expected else 0)
+def bad_line_report(case):
+    return rf"standard input:{case.bad_line}: .+\n"
 
 
-def check_run(done, outputs):
+def check_failures(case, done, outputs):
+    is_line_reached = any(stream.failed_on is BAD_LINE for stream in outputs.values())
+    report = bad_line_report(case) if is_line_reached else ""
+    for name, (records, failed_on) in outputs.items():
+        stopped = f"fuse: {name} stopped after {len(records)} records?: "
+        if failed_on is BAD_LINE:
+            report += f"{stopped}the source was cut short\n"
+        elif failed_on is not None:
+            report += f"{stopped}.+\n  in the record {re.escape(to_json(failed_on))}\n"
+    assert re.fullmatch(report, done.stderr), f"\n{done.stderr}\nin place of\n{report}"
+    assert done.returncode == (2 if is_line_reached else 1 if report else 0)
+
+
+def check_run(case, done, outputs):
     expected = ""
     for name, stream in outputs.items():
         expected += f"# {name}\n" if len(outputs) > 1 else ""
         expected += "".join(to_json(record) + "\n" for record in stream.records)
-    check_failures(done, outputs)
     assert done.stdout == expected, f"\n{done.stdout}\nin place of\n{expected}"
+    check_failures(case, done, outputs)
+
+
+def check_compare(case, done):
+    if not case.bad_line:
+        return check_failures(case, done, case.outputs)
+    assert (done.returncode, done.stdout) == (2, "")
+    assert re.fullmatch(bad_line_report(case), done.stderr), done.stderr
 
 
 def check(case):
     with open("case.pipe", "w", encoding="utf-8") as file:
         file.write(case.pipeline)
-    check_run(fuse(case, "run"), case.outputs)
-    check_failures(fuse(case, "compare"), case.outputs)
+    check_run(case, fuse(case, "run"), case.outputs)
+    check_compare(case, fuse(case, "compare"))
     for name, stream in case.outputs.items():
-        check_run(fuse(case, "run", "--output", name), {name: stream})
+        check_run(case, fuse(case, "run", "--output", name), {name: stream})
 
 
-streams = []
-for seed in range(int(sys.argv[1]) if sys.argv[1:] else 1500):
-    case = mixed_case(seed)
-    streams += case.outputs.values()
-    try:
-        check(case)
-    except Exception:
-        print(f"seed {seed}:\n{case.pipeline}\n{case.input}")
-        raise
+def check_cases(has_bad_line):
+    """Returns the streams of all the cases' outputs."""
+    streams = []
+    for seed in range(int(sys.argv[1]) if sys.argv[1:] else 1500):
+        case = mixed_case(seed, has_bad_line)
+        streams += case.outputs.values()
+        try:
+            check(case)
+        except Exception:
+            print(f"mixed_case({seed}, {has_bad_line}):\n{case.pipeline}")
+            print(case.input.encode(errors="backslashreplace").decode())
+            raise
+    return streams
+
 
 # The cases would show little if nearly all outputs were empty, or failed, or didn't.
+streams = check_cases(has_bad_line=False)
 assert sum(stream.failed_on is None and len(stream.records) > 1 for stream in streams) > 1000
 assert sum(stream.failed_on is not None and len(stream.records) > 0 for stream in streams) > 100
+
+streams = [stream for stream in check_cases(has_bad_line=True) if stream.records]
+assert sum(stream.failed_on is None for stream in streams) > 300
+assert sum(stream.failed_on is BAD_LINE for stream in streams) > 300
+assert sum(stream.failed_on not in (None, BAD_LINE) for stream in streams) > 30

@@ -18,6 +18,9 @@ SAMPLES = {
 }
 FIELDS = {"n": "number", "m": "number", "t": "text", "b": "bool", "l": "list", "r": "record"}
 
+# "\udcff" stands for a byte that isn't UTF-8.
+BAD_LINES = ['{"n":', "oops", "[1]", "{}{}", '{"n":1,"n":2}', '{"n":1e9999}', '{"t":"\udcff"}']
+
 # How tightly an expression binds.
 CHOICE, OR, AND, NOT, COMPARISON, SUM, PRODUCT, NEGATIVE, ATOM = range(9)
 
@@ -72,6 +75,7 @@ class Case(NamedTuple):
     input: str
     outputs: dict  # The model's stream for each output's name.
     chains: dict  # The steps that lead to each output.
+    bad_line: int = None  # The number of the input's first bad line.
 
 
 def step_text(step):
@@ -157,11 +161,16 @@ class Generator(random.Random):
         return kind, keys, self.totals(["x", "y"][: self.randrange(3)], aggregates + ["collect"])
 
 
-def mixed_case(seed):
+def mixed_case(seed, has_bad_line=False):
     rng = Generator(seed)
     records = [rng.record(number) for number in range(rng.choice([0, 1, 4, 8, 8, 12, 25]))]
     streams, chains = [model.Stream([model.from_json(record) for record in records])], [[]]
-    case = Case("", "".join(record + "\n" for record in records), {}, {})
+    bad_line = rng.randint(1, len(records) + 1) if has_bad_line else None
+    if bad_line:
+        streams[0] = model.Stream(streams[0].records[: bad_line - 1], model.BAD_LINE)
+        for line in rng.choices(BAD_LINES, k=rng.randint(1, 2)):
+            records.insert(bad_line - 1, line)
+    case = Case("", "".join(record + "\n" for record in records), {}, {}, bad_line)
 
     # There are few steps to choose from, so that chains often begin alike.
     steps, lines = [rng.step() for _ in range(5)], ["source s0"]

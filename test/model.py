@@ -226,9 +226,12 @@ def passed_on(step, records):
     return [{**key, **totals_of(totals, members)} for key, members in groups]
 
 
+BAD_LINE = "a bad line"
+
+
 class Stream(NamedTuple):
     records: list
-    failed_on: dict = None  # The record on which a step failed, if that cut the stream short.
+    failed_on: object = None  # What cut the stream short: the record that failed a step, or BAD_LINE.
 
 
 def fails_on(step, record):
