@@ -12,11 +12,7 @@
   leaves out what follows a failure, since showing that would put a `try` around each step.
 - **Should `run` print records as it makes them?** It holds every output until it ends, which takes
   about ten times their size as JSON, so a lone `filter` on an endless source prints nothing and
-  fills the memory. Printing as it goes would mend that for a single output, but a bad line would
-  then leave part of an output behind.
-- **Should a bad line spare the outputs that were already full?** It ends the command with no
-  output. So an output with a limit can succeed under `--output`, which stops before that line, and
-  be lost when another output needs to read on. The line could instead fail just the open outputs.
+  fills the memory. Printing as it goes would mend that for a single output.
 - **Should `sum`, `avg` and `round` fail past 1,000 digits, as `+` does?** They give the answer,
   which can be a few digits longer, as for the sum of 9e999 and 9e999. This tool then refuses that
   number as input.
@@ -31,7 +27,8 @@
 
 ## Rules that must always hold
 1. Each output of the fused program has exactly the records of the plain one, in the same order.
-2. A limit stops only its own branch. No output gets fewer records because of another output.
+2. A limit stops only its own branch. An output has the same records whether it's run alone or with
+   others, even when the input has a bad line.
 3. A step that several outputs use is computed once per record.
 4. Between steps, records are held only for a sort or a group that some output needs, and each such
    buffer is explained. Outputs aren't buffers, and `run` holds all of their records until it ends.
@@ -42,7 +39,7 @@
 - Two chains share their steps as far as they're written alike, even with no name in common. Steps
   are never reordered, so a limit after a sort doesn't shrink the sort's buffer.
 - The plain version runs every step as written, even one that leads to no output.
-- A sort or a group passes on nothing if a failure cut its input short.
+- A sort or a group passes on nothing if a failure or a bad line cut its input short.
 - Values sort in this order: null, false, true, numbers, text by code point, lists, records. `min`
   and `max` use the same order, but `<` fails on values of different kinds.
 - The order of a record's fields is kept, but doesn't matter to `==`, sorting or grouping.
@@ -54,9 +51,12 @@
 - Numbers are printed in their shortest plain form, so 1.50 is 1.5 and 1e3 is 1000. A half is
   rounded away from zero, and `%` has the sign of its divisor. `+` also joins texts.
 - A position past either end of a list gives null, however far past it is. A fraction there fails.
-- Blank lines among the records are skipped. A line that isn't one JSON object, or that repeats a
-  field's name, ends the command with no output. `compare` reads every line, and `run` only those
-  that it needs.
+- Blank lines among the records are skipped. A line is bad if it isn't one JSON object, repeats a
+  field's name or is past a limit below.
+- For a bad line, `run` first gives its number and what's wrong, once, and then names each output
+  that was cut short, with its count of records. One that a step had already failed keeps that reason.
+- A read that fails partway ends the source as a bad line does. Input that can't be read at all,
+  such as a folder, is refused with no output.
 - The spec gives no limits. These are there so that no input overflows the stack, and no number
   fills the memory:
   - A number that's read, or made by `+ - * / %`, has up to 1,000 digits on each side of the point.

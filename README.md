@@ -24,6 +24,10 @@ Records are JSON Lines, from a file or standard input. The exit code is 1 if a s
 record, 2 for a mistake in the command, the pipeline or the records, or if reading or writing
 failed, and 3 if the versions differ.
 
+In `run`, a bad line ends the source there, if it's reached. An output that needed no more records
+is complete. The others keep the records that came before, and are named on standard error, and the
+exit code is 2 even if a step failed too. `compare` refuses any bad line, with no report.
+
 ## An example
 
     source orders
@@ -94,9 +98,9 @@ and `coalesce(a, b)`.
 
 ## What's proved and what's tested
 
-The proofs hold for every parsed pipeline and list of parsed records on which the runs finish, and
-don't run out of memory. They take an expression's value, and whether it fails, from the code. They
-say nothing of speed, or of input with a bad line, which ends the command if it's reached.
+The proofs hold for every parsed pipeline and list of parsed records, whether or not a bad line ends
+it, on which the runs finish and don't run out of memory. They take an expression's value, and
+whether it fails, from the code. They say nothing of speed.
 
 **Fusing is proved to change nothing** (src/guarantees.stet, and the claims of `machine.run`,
 `fuse.fuse` and `main.run_while_reading`):
@@ -104,7 +108,7 @@ say nothing of speed, or of input with a bad line, which ends the command if it'
   the same failure if there is one. Every output has a place in the fused program.
 - That holds for `run` too, which feeds the fused program as it reads. When it stops early, no
   records that it left unread could have changed an output. It hands those outputs to be printed,
-  and picks the exit code 0 just when none was cut short.
+  and picks the exit code 0 just when none was cut short, and 2 if a bad line cut one short.
 - `--output NAME` gives that output just as a run of all the outputs does.
 - Adding steps and outputs, with whatever limits, never changes an output that was already there.
 - The fused program never has the same step twice after the same chain of steps, and runs no step
@@ -129,7 +133,8 @@ states the rules without it, and `plain.run` claims them:
   compare by their fields in order of name, and the order of the fields after `running` or `group`.
   test/against_model.py runs 1,500 random pipelines against a separate model in Python, with every
   operator, function and total, on nulls, fractions, text, lists, records and values of the wrong
-  kind. It checks each output, each failure's record, and the exit code.
+  kind. It checks each output, each failure's record, and the exit code. It runs 1,500 more on input
+  that has a bad line.
 - That the printed loops are the program that runs. test/printed_loops.py runs them for those
   pipelines and 600 more, and they have to give the same records, read as many, and run each step
   as often. They don't show what follows a failure, so if there's one, each output's loops are
@@ -139,6 +144,7 @@ states the rules without it, and `plain.run` claims them:
   which hold one large value share it.
 - That a very long text or a very wide record takes seconds, in test/large.sh.
 - That limits stop work early, the explanations, and `compare`'s report and exit code.
-- Parsing, reading and printing records, the wording of failures, and the exit code for bad input.
+- Parsing, reading and printing records, which lines are bad, the wording of failures, and the exit
+  code for a command that's refused.
 
 The scripts need python3.

@@ -28,7 +28,7 @@ test "a run that agrees is reported with the work that it saved" {
 }
 
 test "a change of order, a lost record and a different ending are all noticed" {
-  fault = Fault { reason: "made up", record: numbered(1)[0] }
+  fault = Fault.step("made up", numbered(1)[0])
   for (report, difference) in [
     (report_after((edit stream) => stream.records.swap(1, 2)), "DIFFERENT at record 2"),
     (report_after((edit stream) => stream.records.truncate(2)), "DIFFERENT at record 3"),

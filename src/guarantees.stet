@@ -1,38 +1,45 @@
-// The spec's promises, in terms of the two versions that the commands run.
+// The spec's promises, in terms of the two versions that the commands run. The source is `records`,
+// and then the fault that cut it short, if there is one.
 import ./machine
 import ./meaning { Flow, passed_on, stream_in, through, whole }
+import ./operator { Fault }
 import ./pipeline { Pipeline, StreamId }
 import ./plain
 import ./rules { obeys }
 import ./value { Record }
 
 // Each output has the same records in the same order, and ends in the same way.
-pub proof fn versions_agree(pipeline: Pipeline, records: [Record], at: Size) {
+pub proof fn versions_agree(pipeline: Pipeline, records: [Record], fault: Fault?, at: Size) {
   require at < pipeline.outputs.size
-  claim if machine.run(pipeline, records) returns fused
-      and plain.run(pipeline, records) returns streams {
+  claim if machine.run(pipeline, records, fault) returns fused
+      and plain.run(pipeline, records, fault) returns streams {
     fused.outputs[at] == streams[pipeline.outputs[at].stream]
   }
 }
 
 // The versions don't just agree: a fused output is what the rule of its last step calls for. Each
 // stream before it obeys its own step's rule, by the claims of `plain.run`.
-pub proof fn outputs_obey_their_steps(pipeline: Pipeline, records: [Record], at: Size) {
+pub proof fn outputs_obey_their_steps(
+  pipeline: Pipeline,
+  records: [Record],
+  fault: Fault?,
+  at: Size,
+) {
   require at < pipeline.outputs.size and pipeline.outputs[at].stream > 0
 
   written = pipeline.steps[pipeline.outputs[at].stream - 1]
-  claim if machine.run(pipeline, records) returns fused
-      and plain.run(pipeline, records) returns streams {
+  claim if machine.run(pipeline, records, fault) returns fused
+      and plain.run(pipeline, records, fault) returns streams {
     obeys(written.step, streams[written.input], fused.outputs[at])
   }
 }
 
 // A step's count, which is how often it ran, is at most the number of records in its input, however
 // many outputs use it.
-pub proof fn once_per_record(pipeline: Pipeline, records: [Record], id: StreamId) {
+pub proof fn once_per_record(pipeline: Pipeline, records: [Record], fault: Fault?, id: StreamId) {
   require 1 <= id <= pipeline.steps.size
-  claim if machine.run(pipeline, records) returns fused
-      and plain.run(pipeline, records) returns streams {
+  claim if machine.run(pipeline, records, fault) returns fused
+      and plain.run(pipeline, records, fault) returns streams {
     machine.count_for(fused.usage, id) <= streams[pipeline.steps[id - 1].input].records.size
   }
 }
@@ -43,25 +50,31 @@ pub proof fn no_branch_harms_another(
   small: Pipeline,
   large: Pipeline,
   records: [Record],
+  fault: Fault?,
   in_small: Size,
   in_large: Size,
 ) {
   require small.steps.is_prefix_of(large.steps)
   require in_small < small.outputs.size, in_large < large.outputs.size
   require small.outputs[in_small].stream == large.outputs[in_large].stream
-  claim if machine.run(small, records) returns before
-      and machine.run(large, records) returns after {
+  claim if machine.run(small, records, fault) returns before
+      and machine.run(large, records, fault) returns after {
     before.outputs[in_small] == after.outputs[in_large]
   }
 
-  later_steps_change_nothing(small, large, small.outputs[in_small].stream, whole(records))
+  later_steps_change_nothing(small, large, small.outputs[in_small].stream, Flow { records, fault })
 }
 
 // `run --output` gives the one output that has this name, just as a run of all the outputs does.
-pub proof fn one_output_is_unchanged(pipeline: Pipeline, name: Str, records: [Record]) {
+pub proof fn one_output_is_unchanged(
+  pipeline: Pipeline,
+  name: Str,
+  records: [Record],
+  fault: Fault?,
+) {
   claim if pipeline.with_only(name) is some(only)
-      and machine.run(only, records) returns alone
-      and machine.run(pipeline, records) returns together {
+      and machine.run(only, records, fault) returns alone
+      and machine.run(pipeline, records, fault) returns together {
     any at, output in pipeline.outputs {
       output.name == name and only.outputs == [output] and alone.outputs == [together.outputs[at]]
     }

@@ -12,6 +12,6 @@ pub fn numbered(count: Size) -> List<Record> {
 // Writes a stream as `records` reads it, and then the reason for any fault.
 pub fn show(stream: Stream) -> Text {
   var words = stream.records.map(record => record.json())
-  if stream.fault is some(fault) { words.push("! {fault.reason}") }
+  if stream.fault is some(:step(reason, _) | :source(reason)) { words.push("! {reason}") }
   words.join(" ")
 }

@@ -1,7 +1,7 @@
 // Runs a fused program. Each record goes as far down the tree as it can before the next is read.
 import ./evaluate
 import ./fuse { Part }
-import ./meaning { Flow, Goal, copies_of, ended, flow_of, goal_for, passed_on, whole }
+import ./meaning { Flow, Goal, copies_of, ended, flow_of, goal_for, passed_on }
 import ./operator { Copies, Effect, Fault, Operator, Stream }
 import ./pipeline { Pipeline, StreamId }
 import ./value { Record }
@@ -49,8 +49,9 @@ pub type Machine {
     all_deliver(@body, rest, goal_for(@pipeline, rest.after(@fed)))
   }
 
-pub fn run(pipeline: Pipeline, records: [Record]) -> Run {
-  claim result.is_right(pipeline, whole(records))
+// `fault` is what cut the source short, if anything did.
+pub fn run(pipeline: Pipeline, records: [Record], fault: Fault? = none) -> Run {
+  claim result.is_right(pipeline, Flow { records, fault })
 
   // Each step's count is the number of times that it really ran, and it has no other way to run.
   claim every id: StreamId { count_for(result.usage, id) == run_step(id).calls.size }
@@ -63,7 +64,7 @@ pub fn run(pipeline: Pipeline, records: [Record]) -> Run {
     machine.feed(record)
   }
 
-  machine.finish()
+  machine.finish(fault)
 }
 
 pub fn Machine.new(pipeline: Pipeline) -> Machine {
@@ -92,11 +93,11 @@ pub fn Machine.feed(edit self, record: Record) {
   @fed = proof_only(@fed + [record])
 }
 
-// Ends the source, and runs the loop over each buffer.
-pub fn Machine.finish(take self) -> Run {
+// Ends the source, with the fault that cut it short if any, and runs the loop over each buffer.
+pub fn Machine.finish(take self, fault: Fault?) -> Run {
   // Once the machine wants no more, the records that it wasn't fed would have changed nothing.
   claim every source: Flow {
-    if source == whole(old @fed)
+    if source == Flow { records: old @fed, fault }
         or (not (old self).wants_more() and (old @fed).is_prefix_of(source.records)) {
       result.is_right(old @pipeline, source)
     }
@@ -117,7 +118,7 @@ pub fn Machine.finish(take self) -> Run {
   }
 
   var results = Results {}
-  finish_all(take @body, none, edit results)
+  finish_all(take @body, fault, edit results)
   outputs = results.outputs(@output_count)
   Run { outputs, records_read: @records_read, usage: results.usage }
 }

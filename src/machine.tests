@@ -79,11 +79,13 @@ fn pipeline_of(definitions: [Definition]) -> Pipeline {
 test "both versions agree, and no fused step is given more records" (
   definitions: List<Definition>,
   numbers: List<u8>,
+  is_cut_short: Bool,
 ) {
   pipeline = pipeline_of(definitions.first_items(6))
   input = records(numbers.first_items(12).map(n => "\{\"n\":{n % 5}}").join(" "))
-  streams = plain.run(pipeline, input)
-  done = run(pipeline, input)
+  fault: Fault? = if is_cut_short { :source("a bad line") } else { none }
+  streams = plain.run(pipeline, input, fault)
+  done = run(pipeline, input, fault)
   expect done.outputs == pipeline.outputs.map(output => streams[output.stream])
   for id, usage in done.usage {
     expect usage.given <= streams[pipeline.steps[id - 1].input].records.size

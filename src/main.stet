@@ -8,12 +8,12 @@ import ./explain
 import ./fuse
 import ./listing
 import ./machine { Machine, Run }
-import ./meaning { whole }
-import ./operator { Stream }
+import ./meaning { Flow }
+import ./operator { Fault, Stream }
 import ./parser
 import ./pipeline { Output, Pipeline, StreamId }
 import ./plain
-import ./value { Record }
+import ./value { BadRecord, Record }
 
 // Fuses the steps of a pipeline into a few loops. Records are JSON Lines, and come from standard
 // input if no file is named.
@@ -42,12 +42,14 @@ fn main() -> u8 {
   execute(command) catch failure {
     io.print_error(match failure {
       Refusal(refusal) => refusal.message
-      io.Error(error) => "fuse: {error.unquoted()}"
+      io.Error(error) => message_for(error)
     })
 
     bad_input
   }
 }
+
+fn message_for(error: io.Error) -> Text { "fuse: {error.unquoted()}" }
 
 fn execute(command: Command) -> u8 {
   // `run` gets the pipeline that was read, and it's cut down only for the output that was asked
@@ -89,13 +91,18 @@ type RecordReader {
   reader: io.Reader,
   name: Text,
   line_number: Int = 0,
+  fault: Fault? = none,
   given: ProofOnly<List<Record>> = proof_only([]),
   has_ended: ProofOnly<Bool> = proof_only(false),
 }
 
-// Whether these could be all of the input's records, as far as it has been read.
-spec fn RecordReader.may_hold(self, records: [Record]) -> Bool {
-  if @has_ended { @given == records } else { @given.is_prefix_of(records) }
+// Whether this could be the whole source, as far as it has been read.
+spec fn RecordReader.may_hold(self, source: Flow) -> Bool {
+  if @has_ended {
+    source == Flow { records: @given, fault: @fault }
+  } else {
+    @given.is_prefix_of(source.records)
+  }
 }
 
 fn RecordReader.new(file: cli.File?) -> RecordReader {
@@ -105,24 +112,39 @@ fn RecordReader.new(file: cli.File?) -> RecordReader {
   }
 }
 
+// Returns none once the source ends, which a bad line or a failed read makes it do early. It only
+// fails if the input can't be read at all, as when it's a folder.
 fn RecordReader.next(edit self) -> Record? {
+  proved require not @has_ended
   claim if succeeds {
     @has_ended == (result is none)
       and @given == if result is some(record) { old @given + [record] } else { old @given }
   }
 
-  while @reader.read_line() is some(line) {
-    @line_number += 1
-    if line.trim().is_empty() { continue }
-    record = Record.parse(line) catch e {
-      fail Refusal { message: "{@name}:{@line_number}: {e.reason}" }
-    }
-
-    (@given, @has_ended) = (proof_only(@given + [record]), proof_only(false))
-    return record
+  claim if succeeds and RecordReader.read_record failed _ {
+    result is none and @fault is some(:source(_))
   }
 
-  @has_ended = proof_only(true)
+  record = @read_record() catch failure {
+    @fault = :source(match failure {
+      BadRecord(bad) => "{@name}:{@line_number}: {bad.reason}"
+      io.Error(error) => if @line_number > 0 { message_for(error) } else { fail error }
+    })
+
+    none
+  }
+
+  @has_ended = proof_only(record is none)
+  @given = proof_only(if record is some(found) { @given + [found] } else { @given })
+  record
+}
+
+fn RecordReader.read_record(edit self) -> Record? {
+  while @reader.read_line() is some(line) {
+    @line_number += 1
+    if not line.trim().is_empty() { return Record.parse(line) }
+  }
+
   none
 }
 
@@ -140,6 +162,7 @@ fn compile(pipeline: Pipeline) -> u8 {
 fn compare_versions(pipeline: Pipeline, file: cli.File?) -> u8 {
   var source = RecordReader(file), records = List<Record>()
   while source.next() is some(record) { records.push(record) }
+  if source.fault is some(:source(message)) { fail Refusal { message } }
 
   streams = plain.run(pipeline, records)
   fused = machine.run(pipeline, records)
@@ -155,7 +178,7 @@ fn run(pipeline: Pipeline, file: cli.File?) -> u8 {
     any run_while_reading(given, _) returned fused {
       given == pipeline
         and print_outputs(pipeline.outputs, fused.outputs) returned _
-        and (result == 0) == fused.outputs.all(stream => stream.fault is none)
+        and is_exit_code(result, fused.outputs)
     }
   }
 
@@ -171,8 +194,8 @@ fn run_while_reading(pipeline: Pipeline, edit source: RecordReader) -> Run {
   proved require source.given.is_empty() and not source.has_ended
 
   // The outputs are right for the whole input, whatever is in the part that wasn't read.
-  claim every records: List<Record> {
-    if succeeds and source.may_hold(records) { result.is_right(pipeline, whole(records)) }
+  claim every input: Flow {
+    if succeeds and source.may_hold(input) { result.is_right(pipeline, input) }
   }
 
   // Each step's count, which `is_right` limits, is the number of times that it really ran.
@@ -193,7 +216,7 @@ fn run_while_reading(pipeline: Pipeline, edit source: RecordReader) -> Run {
     fused.feed(record)
   }
 
-  fused.finish()
+  fused.finish(source.fault)
 }
 
 fn print_outputs(outputs: [Output], streams: [Stream]) {
@@ -205,18 +228,37 @@ fn print_outputs(outputs: [Output], streams: [Stream]) {
   )
 }
 
+// The code is 0 just when no output was cut short, and a bad line outranks a failed step.
+spec fn is_exit_code(code: u8, streams: [Stream]) -> Bool {
+  if any stream in streams { stream.fault is some(:source(_)) } { return code == bad_input }
+  code == if every stream in streams { stream.fault is none } { 0 } else { step_failed }
+}
+
 // Says which outputs were cut short, and returns the exit code.
 fn report_faults(outputs: [Output], streams: [Stream]) -> u8 {
-  claim (result == 0) == streams.all(stream => stream.fault is none)
+  claim is_exit_code(result, streams)
 
   var code: u8 = 0
+  for stream in streams {
+    some(:source(message)) = stream.fault else continue
+    io.print_error(message)
+    code = bad_input
+    break
+  }
+
   for at, stream in streams {
     fault = stream.fault else continue
     count = stream.records.size.with_noun("record", "records")
-    io.print_error("fuse: {outputs[at].name} stopped after {count}: {fault.reason}")
-    io.print_error("  in the record {fault.record.json()}")
-    code = step_failed
+    io.print_error("fuse: {outputs[at].name} stopped after {count}: {explanation_of(fault)}")
+    code = max(code, step_failed)
   }
 
   code
+}
+
+fn explanation_of(fault: Fault) -> Text {
+  match fault {
+    :step(reason, record) => "{reason}\n  in the record {record.json()}"
+    :source(_) => "the source was cut short"
+  }
 }

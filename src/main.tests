@@ -75,7 +75,7 @@ test "input that can't be used is refused, with its place" with scenarios {
     expect run_command("run bad.pipe") == refused("bad.pipe:2:12: \"t\" isn't defined above")
     expect run_command("run x.pipe") == refused("fuse: x.pipe: no such file or folder")
     expect run_command("run shop.pipe x") == refused("fuse: x: no such file or folder")
-    expect run_command("run shop.pipe", input: "\{}\n\n[]\n")
+    expect run_command("compare shop.pipe", input: "\{}\n\n[]\n")
       == refused("standard input:3: expected one JSON object on each line")
   })
 }

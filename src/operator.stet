@@ -8,10 +8,11 @@ import ./rules { can_take, fields_of, has_totals, makes, value_of, with_field }
 import ./totals { Tally }
 import ./value { Record, Value }
 
-// Why a step couldn't go on, and the record that it was given.
-pub data Fault { reason: Text, record: Record }
+pub type Fault =
+  | step(reason: Text, record: Record)  // A step couldn't work on this record.
+  | source(message: Text)               // The source has a bad line here, or couldn't be read.
 
-// All that a step passed on. A fault, whether its own or an earlier step's, ends the records early.
+// All that a step passed on. A fault, whether its own or from before it, ends the records early.
 pub data Stream { records: List<Record>, fault: Fault? = none }
 
 // A step, and what it remembers from the records so far.
@@ -52,7 +53,10 @@ pub spec fn Operator.is_after(self, step: Step, seen: [Record]) -> Bool {
 
 // Whether the effect is what the step has to do with a record, after those that it has seen.
 pub spec fn Effect.is_right(self, step: Step, seen: [Record], record: Record) -> Bool {
-  if self is :failed(fault) { return fault.record == record and not can_take(step, record) }
+  if self is :failed(fault) {
+    return fault is :step(_, given) and given == record and not can_take(step, record)
+  }
+
   can_take(step, record) and match step {
     :filter(condition) => self
       == if value_of(condition, record) == :bool(true) { :one(record) } else { :nothing }
@@ -97,7 +101,7 @@ pub fn Operator.accept(edit self, record: Record) -> Effect {
     }
   }
 
-  @try_accept(record) catch e { :failed(Fault { reason: e.reason, record }) }
+  @try_accept(record) catch e { :failed(:step(e.reason, record)) }
 }
 
 fn Operator.try_accept(edit self, record: Record) -> Effect {

@@ -1,19 +1,22 @@
 // Runs a pipeline as it reads: each step works through a full list, and builds another.
-import ./meaning { Flow, flow_of, passed_on, stream_in, through, whole }
-import ./operator { Operator, Stream }
+import ./meaning { Flow, flow_of, passed_on, stream_in, through }
+import ./operator { Fault, Operator, Stream }
 import ./pipeline { Pipeline, Step }
 import ./rules { can_take, has_passed_on, obeys }
 import ./value { Record }
 
-// Returns every stream of the pipeline, by its id.
-pub fn run(pipeline: Pipeline, records: [Record]) -> List<Stream> {
+// Returns every stream of the pipeline, by its id. `fault` is what cut the source short, if any.
+pub fn run(pipeline: Pipeline, records: [Record], fault: Fault? = none) -> List<Stream> {
   claim result.size == pipeline.steps.size + 1
-  claim every id, stream in result { flow_of(stream) == stream_in(pipeline, id, whole(records)) }
+  claim every id, stream in result {
+    flow_of(stream) == stream_in(pipeline, id, Flow { records, fault })
+  }
+
   claim every at, written in pipeline.steps {
     obeys(written.step, result[written.input], result[at + 1])
   }
 
-  var streams: List<Stream> = [Stream { records }]
+  var streams: List<Stream> = [Stream { records, fault }]
   for done, written in pipeline.steps {
     invariant streams.size == done + 1
     invariant every at in 0..done {

@@ -21,7 +21,7 @@ pub spec fn obeys(step: Step, input: Stream, output: Stream) -> Bool {
   ends_rightly = if taken == input.records.size {
     output.fault == input.fault
   } else {
-    output.fault is some(fault) and fault.record == input.records[taken]
+    output.fault is some(:step(_, record)) and record == input.records[taken]
   }
 
   ends_rightly

@@ -12,4 +12,11 @@ END
 yes '{}' | timeout 60 "$PROGRAM" run endless.pipe > out
 printf '%s\n' '# first' '{"n":1}' '# later' '{"n":1000}' '{"n":2000}' | diff - out
 
+# Input that can't be read at all is refused, with no output.
+status=0
+"$PROGRAM" run endless.pipe . > out 2> errors || status=$?
+test "$status" = 2
+test ! -s out
+echo "fuse: .: it's a folder" | diff - errors
+
 "$PROGRAM" --help | grep -q usage
