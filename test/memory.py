@@ -16,6 +16,7 @@ HUNDRED = list(range(100))
 
 # Each pipeline, which has to read or make all of its records, and the lines that it prints.
 FLAT = {
+    "a lone filter that passes every record": (RECORDS, "output a = s | filter id >= 0"),
     "steps that don't wait": (2, """
         output a = s | filter id >= 0 | flatten items as item | map {id, item} | skip 1
           | running {n: count(), s: sum(item), a: avg(item), lo: min(it), hi: max(it)}
@@ -69,7 +70,7 @@ def peak_mb(line_count, statements):
         file.write(f"source s {statements}")
     command = [os.environ["PROGRAM"], "run", "case.pipe", "records.jsonl"]
     with subprocess.Popen(command, stdout=subprocess.PIPE, stderr=subprocess.DEVNULL) as child:
-        assert len(child.stdout.readlines()) == line_count, statements
+        assert sum(1 for _ in child.stdout) == line_count, statements
         usage = os.wait4(child.pid, 0)[2]
     return usage.ru_maxrss / (2**20 if sys.platform == "darwin" else 2**10)
 

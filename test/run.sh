@@ -12,6 +12,11 @@ END
 yes '{}' | timeout 60 "$PROGRAM" run endless.pipe > out
 printf '%s\n' '# first' '{"n":1}' '# later' '{"n":1000}' '{"n":2000}' | diff - out
 
+# Nothing limits this output, so it only appears if it's printed as it's made.
+echo 'source ticks output all = ticks | filter true' > all.pipe
+yes '{}' | timeout 5 "$PROGRAM" run all.pipe | head -n 3 > out
+printf '%s\n' '{}' '{}' '{}' | diff - out
+
 # Input that can't be read at all is refused, with no output.
 status=0
 "$PROGRAM" run endless.pipe . > out 2> errors || status=$?
