@@ -1,7 +1,7 @@
 #!/usr/bin/env python3
 """Measures the memory that `run` takes in the built program, $PROGRAM, to check that it holds
-records only in sorts, groups and outputs. The counts that `compare` prints are the steps' own.
-It also checks that records share a large value, however many of them hold it."""
+records only in sorts and groups, if it has one output. The counts that `compare` prints are the
+steps' own. It also checks that records share a large value, however many of them hold it."""
 import json
 import os
 import subprocess
@@ -45,6 +45,19 @@ GROWING = {
     "a group that collects": (1, "output a = s | group {all: collect(it)} | map {n: len(all)}"),
 }
 
+# Each chain makes many records, in one of the ways that there are. Printing them all may take no
+# more memory than printing the first. Each record has its own copy of a field's name.
+LONG_NAME = "n" * 200
+MILLION = f"| flatten {HUNDRED} as x " * 3
+PRINTED = {
+    "the source": (RECORDS, "s | skip 0 | running {n: count()} | limit 9999999"),
+    "a flatten of each record": (2 * RECORDS, "s | flatten items"),
+    "flattens of one record": (100**3, f"s | limit 1 {MILLION}"),
+    "a sort": (RECORDS, f"s | sort by id desc | map {{{LONG_NAME}: id}}"),
+    "a group": (RECORDS, f"s | group by id | map {{{LONG_NAME}: id}}"),
+    "flattens after a group": (100**3, f"s | group {{n: count()}} {MILLION}"),
+}
+
 # Each is about 100 KB, and 2,000 records will hold it.
 LARGE_VALUES = {
     "text": "word " * 20_000,
@@ -65,10 +78,10 @@ PASSING = [
 ]
 
 
-def peak_mb(line_count, statements):
+def peak_mb(line_count, statements, *options):
     with open("case.pipe", "w") as file:
         file.write(f"source s {statements}")
-    command = [os.environ["PROGRAM"], "run", "case.pipe", "records.jsonl"]
+    command = [os.environ["PROGRAM"], "run", "case.pipe", "records.jsonl", *options]
     with subprocess.Popen(command, stdout=subprocess.PIPE, stderr=subprocess.DEVNULL) as child:
         assert sum(1 for _ in child.stdout) == line_count, statements
         usage = os.wait4(child.pid, 0)[2]
@@ -86,6 +99,18 @@ for cases, should_grow in [(FLAT, False), (GROWING, True)]:
         extra = peak_mb(*case) - baseline
         print(f"{extra:6.1f} MB more for {title}")
         assert extra > 10 * MARGIN_MB if should_grow else extra < MARGIN_MB, title
+
+for title, (line_count, chain) in PRINTED.items():
+    statements = f"output all = {chain} output first = all | limit 1"
+    extra = peak_mb(line_count, statements, "-o", "all") - peak_mb(1, statements, "-o", "first")
+    print(f"{extra:6.1f} MB more for printing all that comes from {title}")
+    assert extra < MARGIN_MB, f"the records from {title} are held"
+
+# A group's records aren't part of its buffer, so their size makes no difference.
+extra = peak_mb(RECORDS, f"output a = s | group by id {{{LONG_NAME}: count()}}")
+extra -= peak_mb(RECORDS, "output a = s | group by id {n: count()}")
+print(f"{extra:6.1f} MB more for a group whose records are larger")
+assert extra < MARGIN_MB, "a group's records are all made before the first is printed"
 
 for kind, large in LARGE_VALUES.items():
     with open("records.jsonl", "w") as records:

@@ -231,7 +231,7 @@ BAD_LINE = "a bad line"
 
 class Stream(NamedTuple):
     records: list
-    failed_on: object = None  # What cut the stream short: the record that failed a step, or BAD_LINE.
+    failed_on: object = None  # What cut the stream short: a step's record, or BAD_LINE.
 
 
 def fails_on(step, record):
