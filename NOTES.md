@@ -10,9 +10,6 @@
 - **Is the loop program for a person or a machine?** It's printed for a person, in the style of
   Python, and this tool runs it. It doesn't come with a library that would run it elsewhere. It
   leaves out what follows a failure, since showing that would put a `try` around each step.
-- **Should `run` print records as it makes them?** It holds every output until it ends, which takes
-  about ten times their size as JSON, so a lone `filter` on an endless source prints nothing and
-  fills the memory. Printing as it goes would mend that for a single output.
 - **Should `sum`, `avg` and `round` fail past 1,000 digits, as `+` does?** They give the answer,
   which can be a few digits longer, as for the sum of 9e999 and 9e999. This tool then refuses that
   number as input.
@@ -31,7 +28,7 @@
    others, even when the input has a bad line.
 3. A step that several outputs use is computed once per record.
 4. Between steps, records are held only for a sort or a group that some output needs, and each such
-   buffer is explained. Outputs aren't buffers, and `run` holds all of their records until it ends.
+   buffer is explained. With one output, `run` holds no other records.
 5. The loop program that's printed is the one that was run and compared.
 6. A failure is never hidden: an output that's cut short says so, and the exit code isn't 0.
 
@@ -57,6 +54,8 @@
   that was cut short, with its count of records. One that a step had already failed keeps that reason.
 - A read that fails partway ends the source as a bad line does. Input that can't be read at all,
   such as a folder, is refused with no output.
+- `run` finds that its reader has gone when it next prints, and then ends as SIGPIPE makes it, with
+  141 in a shell. It finds that a write failed, as on a full disk, within 1,000 records.
 - The spec gives no limits. These are there so that no input overflows the stack, and no number
   fills the memory:
   - A number that's read, or made by `+ - * / %`, has up to 1,000 digits on each side of the point.

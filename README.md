@@ -2,7 +2,7 @@
 
 A compiler for record pipelines. You write readable chains of steps, each of which would build a
 full list. It fuses them into a few loops, which keep a list between steps only for a sort or a
-group. The outputs are held too: `run` keeps all of their records in memory until it ends.
+group.
 
     stet build -o tmp/fuse
 
@@ -13,12 +13,14 @@ group. The outputs are held too: `run` keeps all of their records in memory unti
 - `compile` prints the loop program, and says why each buffer remains and which steps are shared.
 - `compare` runs the plain and fused versions on your records, and says whether each output is the
   same. For each step it counts the records that went **in**, and those **kept** in a list.
-- `run` prints the fused program's outputs once it ends. Several outputs each get a `# name` line,
-  and a single one is plain JSON Lines. It stops reading as soon as no output needs more.
+- `run` prints the fused program's outputs. It stops reading as soon as no output needs more.
 
-So `run` needs memory for its outputs as well as its buffers, and "no buffer" from `compile` is only
-about the lists between steps. A lone `filter` that passed 1,000,000 orders (144 MB) took 1.4 GB,
-where a `group` of them took 13 MB. `compare` also holds the input, and every plain list.
+With one output, or with `--output`, `run` prints plain JSON Lines as it makes them, and holds
+records only for a sort or a group. Those that are ready appear before it waits for more input, and
+it ends if its reader goes away, so it works on an endless source and with `| head`.
+
+Several outputs each get a `# name` line, and **are held in memory until the run ends**, which takes
+about ten times their size as JSON. `compare` also holds the input, and every plain list.
 
 Records are JSON Lines, from a file or standard input. The exit code is 1 if a step failed on a
 record, 2 for a mistake in the command, the pipeline or the records, or if reading or writing

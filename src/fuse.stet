@@ -56,7 +56,10 @@ spec fn do_the_same(a: Node, b: Node) -> Bool {
 pub fn fuse(pipeline: Pipeline) -> List<Node> {
   claim every source: Flow { all_deliver(result, source, goal_for(pipeline, source)) }
   claim repeats_nothing(result)
-  claim every at in 0..pipeline.outputs.size { places_in(result, :output(at)) >= 1 }
+  claim every at: Size {
+    places_in(result, :output(at)) == if at < pipeline.outputs.size { 1 } else { 0 }
+  }
+
   claim every id: StreamId { places_in(result, :step(id)) <= 1 }
 
   var body = List<Node>()

@@ -4,9 +4,10 @@ import ./fuse { Part }
 import ./meaning { Flow, Goal, copies_of, ended, flow_of, goal_for, passed_on }
 import ./operator { Copies, Effect, Fault, Operator, Stream }
 import ./pipeline { Pipeline, StreamId }
+import ./sink { Emitted, Lists, Sink }
 import ./value { Record }
 
-type Node = output(Size, List<Record>) | stage(Stage)
+type Node = output(Size) | stage(Stage)
 
 type Stage { id: StreamId, operator: Operator, status: Status, given: Int = 0, body: List<Node> }
 
@@ -16,16 +17,24 @@ type Status = open | done | failed(Fault)
 // How many records a step was given, and how many records or groups it had to hold.
 pub data Usage { given: Int = 0, held: Size = 0 }
 
-// `outputs` is in the order of the pipeline's outputs.
-pub data Run { outputs: List<Stream>, records_read: Int, usage: Map<StreamId, Usage> }
+// What a run did, apart from the records that it gave to its sink.
+pub data Work { records_read: Int, usage: Map<StreamId, Usage> }
 
 // Whether each output is what the pipeline means for this source, and no step was given more
 // records than its input has.
-pub spec fn Run.is_right(self, pipeline: Pipeline, source: Flow) -> Bool {
+pub spec fn Work.is_right(self, emitted: Emitted, pipeline: Pipeline, source: Flow) -> Bool {
   goal = goal_for(pipeline, source)
-  @outputs.size == pipeline.outputs.size
-    and (every at, stream in @outputs { goal.wants(at, flow_of(stream)) })
+  emitted.flows.size == pipeline.outputs.size
+    and (every at, flow in emitted.flows { goal.wants(at, flow) })
     and every id, usage in @usage { goal.allows(id, usage.given) }
+}
+
+// `outputs` is in the order of the pipeline's outputs.
+pub data Run { outputs: List<Stream>, records_read: Int, usage: Map<StreamId, Usage> }
+
+pub spec fn Run.is_right(self, pipeline: Pipeline, source: Flow) -> Bool {
+  work = Work { records_read: @records_read, usage: @usage }
+  work.is_right(Emitted { flows: @outputs.map(stream => flow_of(stream)) }, pipeline, source)
 }
 
 // The count that `compare` prints for a step.
@@ -35,19 +44,23 @@ pub spec fn count_for(usage: Map<StreamId, Usage>, id: StreamId) -> Int {
 
 pub type Machine {
   body: List<Node>,
-  output_count: Size,
   records_read: Int = 0,
   pub readonly pipeline: ProofOnly<Pipeline>,
   pub readonly fed: ProofOnly<List<Record>> = proof_only([]),
 }
-  // Every output has a place in the fused program.
-  claim @output_count == @pipeline.outputs.size
-  claim every at in 0..@output_count { places_in(@body, :output(at)) >= 1 }
-  claim every id: StreamId { places_in(@body, :step(id)) <= 1 }
-  // Whatever is fed from here on, each output will be right for all that was fed.
-  claim every rest: Flow {
-    all_deliver(@body, rest, goal_for(@pipeline, rest.after(@fed)))
+  // Every output has just one place in the fused program.
+  claim every at: Size {
+    places_in(@body, :output(at)) == if at < @pipeline.outputs.size { 1 } else { 0 }
   }
+
+  claim every id: StreamId { places_in(@body, :step(id)) <= 1 }
+
+// Whether each output will be right for all that was fed, whatever is fed from here on.
+pub spec fn Machine.is_on_course(self, emitted: Emitted) -> Bool {
+  emitted.flows.size == @pipeline.outputs.size and every rest: Flow {
+    all_deliver(@body, rest, goal_for(@pipeline, rest.after(@fed)), emitted)
+  }
+}
 
 // `fault` is what cut the source short, if anything did.
 pub fn run(pipeline: Pipeline, records: [Record], fault: Fault? = none) -> Run {
@@ -58,53 +71,68 @@ pub fn run(pipeline: Pipeline, records: [Record], fault: Fault? = none) -> Run {
   claim never uses Operator.accept except [run_step]
   claim never uses evaluate.evaluate except [run_step]
 
-  var machine = Machine(pipeline)
+  var machine = Machine(pipeline), lists = Lists(pipeline.outputs.size)
   for record in records {
+    invariant machine.is_on_course(lists.emitted())
+
     if not machine.wants_more() { break }
-    machine.feed(record)
+    machine.feed(record, edit lists)
   }
 
-  machine.finish(fault)
+  work = machine.finish(fault, edit lists)
+  Run { outputs: lists.streams, records_read: work.records_read, usage: work.usage }
 }
 
 pub fn Machine.new(pipeline: Pipeline) -> Machine {
   claim result.pipeline == pipeline and result.fed.is_empty()
+  claim every emitted: Emitted {
+    if emitted.flows.size == pipeline.outputs.size and emitted.is_nothing() {
+      result.is_on_course(emitted)
+    }
+  }
+
   claim every id: StreamId { result.count_for(id) == 0 }
 
-  Machine {
-    body: start(fuse.fuse(pipeline)),
-    output_count: pipeline.outputs.size,
-    pipeline: proof_only(pipeline),
-  }
+  Machine { body: start(fuse.fuse(pipeline)), pipeline: proof_only(pipeline) }
 }
 
 pub spec fn Machine.count_for(self, id: StreamId) -> Int { counted_in(@body, id) }
 
 pub fn Machine.wants_more(self) -> Bool { is_any_open(@body) }
 
-pub fn Machine.feed(edit self, record: Record) {
-  claim @pipeline == old @pipeline and @fed == old @fed + [record]
+pub fn Machine.feed(edit self, record: Record, edit sink: any Sink) {
+  proved require @is_on_course(sink.emitted())
+  claim @pipeline == old @pipeline
+  claim if succeeds {
+    @fed == old @fed + [record] and @is_on_course(sink.emitted())
+  }
+
   claim every id: StreamId {
     @count_for(id) == (old self).count_for(id) + run_step(id).calls.size
   }
 
   @records_read += 1
-  feed_all(edit @body, record)
+  feed_all(edit @body, record, edit sink)
   @fed = proof_only(@fed + [record])
 }
 
 // Ends the source, with the fault that cut it short if any, and runs the loop over each buffer.
-pub fn Machine.finish(take self, fault: Fault?) -> Run {
+pub fn Machine.finish(take self, fault: Fault?, edit sink: any Sink) -> Work {
+  proved require @is_on_course(sink.emitted())
+
   // Once the machine wants no more, the records that it wasn't fed would have changed nothing.
   claim every source: Flow {
-    if source == Flow { records: old @fed, fault }
-        or (not (old self).wants_more() and (old @fed).is_prefix_of(source.records)) {
-      result.is_right(old @pipeline, source)
+    if succeeds
+        and (source == Flow { records: old @fed, fault }
+          or (not (old self).wants_more() and (old @fed).is_prefix_of(source.records))) {
+      result.is_right(sink.emitted(), old @pipeline, source)
     }
   }
 
   claim every id: StreamId {
-    count_for(result.usage, id) == (old self).count_for(id) + run_step(id).calls.size
+    if succeeds {
+      count_for(result.usage, id) == (old self).count_for(id) + run_step(id).calls.size
+    }
   }
 
   prove every source: Flow {
@@ -113,14 +141,14 @@ pub fn Machine.finish(take self, fault: Fault?) -> Run {
         @body,
         Flow { ..source, records: source.records[@fed.size..] },
         goal_for(@pipeline, source),
+        sink.emitted(),
       )
     }
   }
 
-  var results = Results {}
-  finish_all(take @body, fault, edit results)
-  outputs = results.outputs(@output_count)
-  Run { outputs, records_read: @records_read, usage: results.usage }
+  var usage = Map<StreamId, Usage>()
+  finish_all(take @body, fault, edit sink, edit usage)
+  Work { records_read: @records_read, usage }
 }
 
 // How many nodes in the tree stand for a part.
@@ -130,7 +158,7 @@ spec fn places(node: Node, part: Part) -> Int {
   claim result >= 0
 
   match node {
-    :output(at, _) => if part == :output(at) { 1 } else { 0 }
+    :output(at) => if part == :output(at) { 1 } else { 0 }
     :stage(stage) =>
       (if part == :step(stage.id) { 1 } else { 0 }) + stage.body.sum(inner => places(inner, part))
   }
@@ -148,18 +176,73 @@ spec fn has_same_parts(before: [Node], after: [Node]) -> Bool {
   every part: Part { places_in(after, part) == places_in(before, part) }
 }
 
-// Whether each output and step below will end up as the goal has it, if `rest` is all that the
-// body has yet to get.
-spec fn all_deliver(body: [Node], rest: Flow, goal: Goal) -> Bool {
-  every node in body { delivers(node, rest, goal) }
+// Whether each output below has a place in the sink, and no other node to emit its records.
+spec fn all_fit(body: [Node], emitted: Emitted) -> Bool {
+  every at: Size {
+    places_in(body, :output(at)) <= if at < emitted.flows.size { 1 } else { 0 }
+  }
 }
 
-spec fn delivers(node: Node, rest: Flow, goal: Goal) -> Bool {
+spec fn fits(node: Node, emitted: Emitted) -> Bool {
+  every at: Size {
+    places(node, :output(at)) <= if at < emitted.flows.size { 1 } else { 0 }
+  }
+}
+
+// Whether the only outputs that have changed are those below.
+spec fn all_keep_apart(body: [Node], before: Emitted, after: Emitted) -> Bool {
+  after.flows.size == before.flows.size and every at, flow in after.flows {
+    places_in(body, :output(at)) > 0 or flow == before.flows[at]
+  }
+}
+
+spec fn keeps_apart(node: Node, before: Emitted, after: Emitted) -> Bool {
+  after.flows.size == before.flows.size
+    and every at, flow in after.flows { places(node, :output(at)) > 0 or flow == before.flows[at] }
+}
+
+// Whether each output and step below will end up as the goal has it, if `rest` is all that the
+// body has yet to get.
+spec fn all_deliver(body: [Node], rest: Flow, goal: Goal, emitted: Emitted) -> Bool {
+  every node in body { delivers(node, rest, goal, emitted) }
+}
+
+spec fn delivers(node: Node, rest: Flow, goal: Goal, emitted: Emitted) -> Bool {
   match node {
-    :output(at, records) => goal.wants(at, rest.after(records))
+    :output(at) => goal.wants(at, rest.after(emitted.records_of(at)))
     :stage(stage) => stage.is_closed_if_full()
       and goal.allows(stage.id, runs_in_all(stage, rest))
-      and every inner in stage.body { delivers(inner, still_to_pass(stage, rest), goal) }
+      and every inner in stage.body { delivers(inner, still_to_pass(stage, rest), goal, emitted) }
+  }
+}
+
+// What other branches emit makes no difference to a node.
+proof fn ignores_others(node: Node, rest: Flow, goal: Goal, before: Emitted, after: Emitted) {
+  require every at: Size {
+    places(node, :output(at)) == 0 or after.records_of(at) == before.records_of(at)
+  }
+
+  claim delivers(node, rest, goal, after) == delivers(node, rest, goal, before)
+
+  if node is :stage(stage) {
+    passed = still_to_pass(stage, rest)
+    prove every inner in stage.body {
+      delivers(inner, passed, goal, after) == delivers(inner, passed, goal, before)
+    } by {
+      ignores_others(inner, passed, goal, before, after)
+    }
+  }
+}
+
+// So what one node of a body emits makes none to those beside it.
+proof fn neighbors_ignore(body: [Node], at: Size, before: Emitted, after: Emitted) {
+  require at < body.size, all_fit(body, before), keeps_apart(body[at], before, after)
+  claim every other, node in body {
+    every rest: Flow, goal: Goal {
+      if other != at and delivers(node, rest, goal, before) { delivers(node, rest, goal, after) }
+    }
+  } by {
+    if other != at { ignores_others(node, rest, goal, before, after) }
   }
 }
 
@@ -178,13 +261,16 @@ spec fn still_to_pass(stage: Stage, rest: Flow) -> Flow {
   }
 }
 
-spec fn Stage.delivers(self, rest: Flow, goal: Goal) -> Bool {
-  goal.allows(@id, runs_in_all(self, rest)) and all_deliver(@body, still_to_pass(self, rest), goal)
+spec fn Stage.delivers(self, rest: Flow, goal: Goal, emitted: Emitted) -> Bool {
+  goal.allows(@id, runs_in_all(self, rest))
+    and all_deliver(@body, still_to_pass(self, rest), goal, emitted)
 }
 
 fn start(plan: [fuse.Node]) -> List<Node> {
-  claim every source: Flow, goal: Goal {
-    if fuse.all_deliver(plan, source, goal) { all_deliver(result, source, goal) }
+  claim every source: Flow, goal: Goal, emitted: Emitted {
+    if fuse.all_deliver(plan, source, goal) and emitted.is_nothing() {
+      all_deliver(result, source, goal, emitted)
+    }
   }
 
   claim every part: Part { places_in(result, part) == fuse.places_in(plan, part) }
@@ -194,15 +280,17 @@ fn start(plan: [fuse.Node]) -> List<Node> {
 }
 
 fn start_node(plan: fuse.Node) -> Node {
-  claim every source: Flow, goal: Goal {
-    if fuse.delivers(plan, source, goal) { delivers(result, source, goal) }
+  claim every source: Flow, goal: Goal, emitted: Emitted {
+    if fuse.delivers(plan, source, goal) and emitted.is_nothing() {
+      delivers(result, source, goal, emitted)
+    }
   }
 
   claim every part: Part { places(result, part) == fuse.places(plan, part) }
   claim every id: StreamId { counted(result, id) == 0 }
 
   match plan {
-    :output(output) => :output(output, [])
+    :output(output) => :output(output)
     :stage(planned) => {
       var stage = Stage {
         id: planned.id,
@@ -220,8 +308,8 @@ fn start_node(plan: fuse.Node) -> Node {
 fn is_any_open(body: [Node]) -> Bool {
   // Once nothing is open, no record or fault that might follow could change an output.
   claim if not result {
-    every a: Flow, b: Flow, goal: Goal {
-      if all_deliver(body, a, goal) { all_deliver(body, b, goal) }
+    every a: Flow, b: Flow, goal: Goal, emitted: Emitted {
+      if all_deliver(body, a, goal, emitted) { all_deliver(body, b, goal, emitted) }
     }
   }
 
@@ -230,7 +318,7 @@ fn is_any_open(body: [Node]) -> Bool {
 
 fn Node.is_open(self) -> Bool {
   match self {
-    :output(_, _) => true
+    :output(_) => true
     :stage(stage) => stage.status is :open
   }
 }
@@ -238,42 +326,71 @@ fn Node.is_open(self) -> Bool {
 fn Stage.close_if_done(edit self) {
   proved require @status is :open
   claim @is_closed_if_full()
-  claim every rest: Flow, goal: Goal {
-    if (old self).delivers(rest, goal) { @delivers(rest, goal) }
+  claim every rest: Flow, goal: Goal, emitted: Emitted {
+    if (old self).delivers(rest, goal, emitted) { @delivers(rest, goal, emitted) }
   }
 
   if @operator.is_full() or not is_any_open(@body) { @status = :done }
 }
 
-// Whether `after` is as good as `before` once these records have been taken off its input.
-spec fn has_taken(before: [Node], records: [Record], after: [Node]) -> Bool {
-  every rest: Flow, goal: Goal {
-    if all_deliver(before, rest.after(records), goal) { all_deliver(after, rest, goal) }
-  }
-}
+// A body, and what the sink has had by then.
+spec data State { body: List<Node>, emitted: Emitted }
 
-spec fn is_partway(before: [Node], records: [Record], taken: Int, after: [Node]) -> Bool {
-  0 <= taken <= records.size and every rest: Flow, goal: Goal {
-    if all_deliver(before, rest.after(records), goal) {
-      all_deliver(after, rest.after(records[taken..]), goal)
+spec fn state(body: [Node], sink: any Sink) -> State { State { body, emitted: sink.emitted() } }
+
+// Whether `after` is as good as `before` once these records have been taken off its input.
+spec fn has_taken(before: State, records: [Record], after: State) -> Bool {
+  all_keep_apart(before.body, before.emitted, after.emitted) and every rest: Flow, goal: Goal {
+    if all_deliver(before.body, rest.after(records), goal, before.emitted) {
+      all_deliver(after.body, rest, goal, after.emitted)
     }
   }
 }
 
-fn feed_all(edit body: List<Node>, record: Record) {
-  claim has_taken(old body, [record], body)
+spec fn is_partway(before: State, records: [Record], taken: Int, after: State) -> Bool {
+  0 <= taken <= records.size and every rest: Flow, goal: Goal {
+    if all_deliver(before.body, rest.after(records), goal, before.emitted) {
+      all_deliver(after.body, rest.after(records[taken..]), goal, after.emitted)
+    }
+  }
+}
+
+fn feed_all(edit body: List<Node>, record: Record, edit sink: any Sink) {
+  proved require all_fit(body, sink.emitted())
+  claim if succeeds {
+    has_taken(state(old body, old sink), [record], state(body, sink))
+  }
+
   claim every id: StreamId {
     counted_in(body, id) == counted_in(old body, id) + run_step(id).calls.size
   }
 
   claim has_same_parts(old body, body)
 
-  for edit node in body { node.feed(record) }
+  for at in 0..body.size {
+    invariant body.size == (old body).size and has_same_parts(old body, body)
+    invariant all_keep_apart(old body, (old sink).emitted(), sink.emitted())
+    invariant every rest: Flow, goal: Goal {
+      if all_deliver(old body, rest.after([record]), goal, (old sink).emitted()) {
+        every other, node in body {
+          delivers(node, if other < at { rest } else { rest.after([record]) }, goal, sink.emitted())
+        }
+      }
+    }
+
+    spec before = state(body, sink)
+    body[at].feed(record, edit sink)
+    proof neighbors_ignore(before.body, at, before.emitted, sink.emitted())
+  }
 }
 
-fn Node.feed(edit self, record: Record) {
+fn Node.feed(edit self, record: Record, edit sink: any Sink) {
+  proved require fits(self, sink.emitted())
+  claim if succeeds { keeps_apart(old self, (old sink).emitted(), sink.emitted()) }
   claim every rest: Flow, goal: Goal {
-    if delivers(old self, rest.after([record]), goal) { delivers(self, rest, goal) }
+    if succeeds and delivers(old self, rest.after([record]), goal, (old sink).emitted()) {
+      delivers(self, rest, goal, sink.emitted())
+    }
   }
 
   claim every part: Part { places(self, part) == places(old self, part) }
@@ -282,16 +399,21 @@ fn Node.feed(edit self, record: Record) {
   }
 
   match edit self {
-    :output(_, records) => records.push(record)
-    :stage(stage) => if stage.status is :open { stage.feed(record) }
+    :output(at) => sink.emit(at, record)
+    :stage(stage) => if stage.status is :open { stage.feed(record, edit sink) }
   }
 }
 
-fn Stage.feed(edit self, record: Record) {
-  proved require @status is :open
-  claim @is_closed_if_full()
+fn Stage.feed(edit self, record: Record, edit sink: any Sink) {
+  proved require @status is :open and all_fit(@body, sink.emitted())
+  claim if succeeds {
+    @is_closed_if_full() and all_keep_apart(old @body, (old sink).emitted(), sink.emitted())
+  }
+
   claim every rest: Flow, goal: Goal {
-    if (old self).delivers(rest.after([record]), goal) { @delivers(rest, goal) }
+    if succeeds and (old self).delivers(rest.after([record]), goal, (old sink).emitted()) {
+      @delivers(rest, goal, sink.emitted())
+    }
   }
 
   claim @id == old @id and has_same_parts(old @body, @body)
@@ -302,8 +424,8 @@ fn Stage.feed(edit self, record: Record) {
   @given += 1
   match run_step(@id, edit @operator, record) {
     :nothing => {}
-    :one(passed) => feed_all(edit @body, passed)
-    :each(copies) => feed_copies(edit @body, copies)
+    :one(passed) => feed_all(edit @body, passed, edit sink)
+    :each(copies) => feed_copies(edit @body, copies, edit sink)
     :failed(fault) => {
       @status = :failed(fault)
       return
@@ -320,8 +442,11 @@ fn run_step(_id: StreamId, edit operator: Operator, record: Record) -> Effect {
   operator.accept(record)
 }
 
-fn feed_copies(edit body: List<Node>, copies: Copies) {
-  claim has_taken(old body, copies_of(copies, copies.items.value), body)
+fn feed_copies(edit body: List<Node>, copies: Copies, edit sink: any Sink) {
+  spec before = state(old body, old sink)
+  spec records = copies_of(copies, copies.items.value)
+  proved require all_fit(body, sink.emitted())
+  claim if succeeds { has_taken(before, records, state(body, sink)) }
   claim every id: StreamId {
     counted_in(body, id) == counted_in(old body, id) + run_step(id).calls.size
   }
@@ -329,15 +454,19 @@ fn feed_copies(edit body: List<Node>, copies: Copies) {
   claim has_same_parts(old body, body)
 
   for at, item in copies.items.value {
-    invariant is_partway(old body, copies_of(copies, copies.items.value), at, body)
+    invariant has_same_parts(old body, body)
+    invariant all_keep_apart(old body, before.emitted, sink.emitted())
+    invariant is_partway(before, records, at, state(body, sink))
 
     if not is_any_open(body) { break }
-    feed_all(edit body, copies.with_item(item))
+    feed_all(edit body, copies.with_item(item), edit sink)
   }
 }
 
-fn feed_records(edit body: List<Node>, records: [Record]) {
-  claim has_taken(old body, records, body)
+fn feed_records(edit body: List<Node>, records: [Record], edit sink: any Sink) {
+  spec before = state(old body, old sink)
+  proved require all_fit(body, sink.emitted())
+  claim if succeeds { has_taken(before, records, state(body, sink)) }
   claim every id: StreamId {
     counted_in(body, id) == counted_in(old body, id) + run_step(id).calls.size
   }
@@ -345,96 +474,119 @@ fn feed_records(edit body: List<Node>, records: [Record]) {
   claim has_same_parts(old body, body)
 
   for at, record in records {
-    invariant is_partway(old body, records, at, body)
+    invariant has_same_parts(old body, body)
+    invariant all_keep_apart(old body, before.emitted, sink.emitted())
+    invariant is_partway(before, records, at, state(body, sink))
 
     if not is_any_open(body) { break }
-    feed_all(edit body, record)
+    feed_all(edit body, record, edit sink)
   }
 }
 
-// What the finished nodes have left: streams by the output's position, and usage by the stage's id.
-type Results { streams: Map<Size, Stream> = Map(), usage: Map<StreamId, Usage> = Map() }
+// What the finished stages have done, by their ids.
+type Usages = Map<StreamId, Usage>
 
-fn Results.outputs(self, count: Size) -> List<Stream> {
-  proved require every at in 0..count { @streams.has(at) }
-
-  List.filled_by(count, at => @streams[at])
+spec fn are_allowed(usages: Usages, goal: Goal) -> Bool {
+  every id, usage in usages { goal.allows(id, usage.given) }
 }
 
-spec fn Results.are_right(self, goal: Goal) -> Bool {
-  (every at, stream in @streams { goal.wants(at, flow_of(stream)) })
-    and every id, usage in @usage { goal.allows(id, usage.given) }
-}
-
-spec fn Results.places(self, id: StreamId) -> Int {
-  if @usage.has(id) { 1 } else { 0 }
-}
-
-spec fn stays_right(body: [Node], fault: Fault?, before: Results, after: Results) -> Bool {
-  every goal: Goal {
-    if all_deliver(body, ended(fault), goal) and before.are_right(goal) { after.are_right(goal) }
-  }
+spec fn entries_for(usages: Usages, id: StreamId) -> Int {
+  if usages.has(id) { 1 } else { 0 }
 }
 
 // `fault` is what ended the body's input early, if anything did.
-fn finish_all(take body: List<Node>, fault: Fault?, edit results: Results) {
-  claim stays_right(old body, fault, old results, results)
-  claim every at: Size {
-    if (old results).streams.has(at) or places_in(old body, :output(at)) > 0 {
-      results.streams.has(at)
+fn finish_all(take body: List<Node>, fault: Fault?, edit sink: any Sink, edit usages: Usages) {
+  proved require all_fit(body, sink.emitted())
+  claim if succeeds {
+    all_keep_apart(old body, (old sink).emitted(), sink.emitted())
+  }
+
+  claim every goal: Goal {
+    if succeeds and all_deliver(old body, ended(fault), goal, (old sink).emitted()) {
+      (are_allowed(usages, goal) or not are_allowed(old usages, goal))
+        and every at, flow in sink.emitted().flows {
+          places_in(old body, :output(at)) == 0 or goal.wants(at, flow)
+        }
     }
   }
 
   claim every id: StreamId {
-    if (old results).places(id) + places_in(old body, :step(id)) <= 1 {
-      results.places(id) == (old results).places(id) + places_in(old body, :step(id))
-        and count_for(results.usage, id)
-          == count_for(old results.usage, id) + counted_in(old body, id) + run_step(id).calls.size
+    if succeeds and entries_for(old usages, id) + places_in(old body, :step(id)) <= 1 {
+      entries_for(usages, id) == entries_for(old usages, id) + places_in(old body, :step(id))
+        and count_for(usages, id)
+          == count_for(old usages, id) + counted_in(old body, id) + run_step(id).calls.size
     }
   }
 
-  for node in take body { finish_node(node, fault, edit results) }
+  for done, node in take body {
+    invariant all_keep_apart((old body)[..done], (old sink).emitted(), sink.emitted())
+    invariant every goal: Goal {
+      if all_deliver(old body, ended(fault), goal, (old sink).emitted()) {
+        (every later in done..(old body).size {
+          delivers((old body)[later], ended(fault), goal, sink.emitted())
+        })
+          and (are_allowed(usages, goal) or not are_allowed(old usages, goal))
+          and every at, flow in sink.emitted().flows {
+            places_in((old body)[..done], :output(at)) == 0 or goal.wants(at, flow)
+          }
+      }
+    }
+
+    spec before = sink.emitted()
+    finish_node(node, fault, edit sink, edit usages)
+    proof neighbors_ignore(old body, done, before, sink.emitted())
+  }
 }
 
-fn finish_node(take node: Node, fault: Fault?, edit results: Results) {
+fn finish_node(take node: Node, fault: Fault?, edit sink: any Sink, edit usages: Usages) {
+  proved require fits(node, sink.emitted())
+  claim if succeeds { keeps_apart(old node, (old sink).emitted(), sink.emitted()) }
   claim every goal: Goal {
-    if delivers(old node, ended(fault), goal) and (old results).are_right(goal) {
-      results.are_right(goal)
-    }
-  }
-
-  claim every at: Size {
-    if (old results).streams.has(at) or places(old node, :output(at)) > 0 {
-      results.streams.has(at)
+    if succeeds and delivers(old node, ended(fault), goal, (old sink).emitted()) {
+      (are_allowed(usages, goal) or not are_allowed(old usages, goal))
+        and every at, flow in sink.emitted().flows {
+          places(old node, :output(at)) == 0 or goal.wants(at, flow)
+        }
     }
   }
 
   claim every id: StreamId {
-    if (old results).places(id) + places(old node, :step(id)) <= 1 {
-      results.places(id) == (old results).places(id) + places(old node, :step(id))
-        and count_for(results.usage, id)
-          == count_for(old results.usage, id) + counted(old node, id) + run_step(id).calls.size
+    if succeeds and entries_for(old usages, id) + places(old node, :step(id)) <= 1 {
+      entries_for(usages, id) == entries_for(old usages, id) + places(old node, :step(id))
+        and count_for(usages, id)
+          == count_for(old usages, id) + counted(old node, id) + run_step(id).calls.size
     }
   }
 
   match take node {
-    :output(at, records) => results.streams[at] = Stream { records, fault }
+    :output(at) => sink.end(at, fault)
     :stage(stage) => {
-      results.usage[stage.id] = Usage { given: stage.given, held: stage.operator.held_count() }
+      usages[stage.id] = Usage { given: stage.given, held: stage.operator.held_count() }
       var body = take stage.body
       match stage.status {
         :open => {
-          if fault is none { feed_records(edit body, stage.operator.release()) }
+          if fault is none {
+            records = stage.operator.release()
+            prove every goal: Goal {
+              if delivers(old node, ended(none), goal, sink.emitted()) {
+                all_deliver(body, ended(none).after(records), goal, sink.emitted())
+              }
+            }
+
+            feed_records(edit body, records, edit sink)
+          }
 
           // The body has now had all that this stage will pass on.
           prove every goal: Goal {
-            if delivers(old node, ended(fault), goal) { all_deliver(body, ended(fault), goal) }
+            if delivers(old node, ended(fault), goal, (old sink).emitted()) {
+              all_deliver(body, ended(fault), goal, sink.emitted())
+            }
           }
 
-          finish_all(body, fault, edit results)
+          finish_all(body, fault, edit sink, edit usages)
         }
-        :done => finish_all(body, none, edit results)
-        :failed(own) => finish_all(body, own, edit results)
+        :done => finish_all(body, none, edit sink, edit usages)
+        :failed(own) => finish_all(body, own, edit sink, edit usages)
       }
     }
   }

@@ -7,12 +7,14 @@ import ./evaluate
 import ./explain
 import ./fuse
 import ./listing
-import ./machine { Machine, Run }
+import ./machine { Machine, Work }
 import ./meaning { Flow }
-import ./operator { Fault, Stream }
+import ./operator { Ending, Fault, Stream }
 import ./parser
 import ./pipeline { Output, Pipeline, StreamId }
 import ./plain
+import ./printer { Printer }
+import ./sink { Lists, Sink }
 import ./value { BadRecord, Record }
 
 // Fuses the steps of a pipeline into a few loops. Records are JSON Lines, and come from standard
@@ -168,34 +170,52 @@ fn compare_versions(pipeline: Pipeline, file: cli.File?) -> u8 {
   fused = machine.run(pipeline, records)
   comparison = Comparison { pipeline, plain: streams, fused }
   io.with_stdout(add => add(comparison.report()))
-  if comparison.agrees() { report_faults(pipeline.outputs, fused.outputs) } else { versions_differ }
+  if not comparison.agrees() { return versions_differ }
+  report_faults(pipeline.outputs, endings_of(fused.outputs))
 }
 
 fn run(pipeline: Pipeline, file: cli.File?) -> u8 {
   // It prints the outputs of one proved run, and its exit code is that of their faults.
   claim run_while_reading.calls.size <= 1 and print_outputs.calls.size <= 1
-  claim if succeeds {
-    any run_while_reading(given, _) returned fused {
+  claim if succeeds and pipeline.outputs.size == 1 {
+    print_outputs never called and any run_while_reading<Printer>(given, _, printed) returned _ {
+      given == pipeline and is_exit_code(result, [printed.ending])
+    }
+  }
+
+  claim if succeeds and pipeline.outputs.size != 1 {
+    any run_while_reading<Lists>(given, _, held) returned _ {
       given == pipeline
-        and print_outputs(pipeline.outputs, fused.outputs) returned _
-        and is_exit_code(result, fused.outputs)
+        and print_outputs(pipeline.outputs, held.streams) returned _
+        and is_exit_code(result, endings_of(held.streams))
     }
   }
 
   claim never uses RecordReader.next except [run_while_reading]
+  claim never uses Stdout except [Printer.emit, printer.flush, print_outputs]
 
   var source = RecordReader(file)
-  fused = run_while_reading(pipeline, edit source)
-  print_outputs(pipeline.outputs, fused.outputs)
-  report_faults(pipeline.outputs, fused.outputs)
+  if pipeline.outputs.size == 1 {
+    var lone = Printer()
+    _ = run_while_reading(pipeline, edit source, edit lone)
+    printer.flush()
+    return report_faults(pipeline.outputs, [lone.ending])
+  }
+
+  // Each output is printed whole under its name, so these have to be held.
+  var lists = Lists(pipeline.outputs.size)
+  _ = run_while_reading(pipeline, edit source, edit lists)
+  print_outputs(pipeline.outputs, lists.streams)
+  report_faults(pipeline.outputs, endings_of(lists.streams))
 }
 
-fn run_while_reading(pipeline: Pipeline, edit source: RecordReader) -> Run {
+fn run_while_reading<S: Sink>(pipeline: Pipeline, edit source: RecordReader, edit sink: S) -> Work {
   proved require source.given.is_empty() and not source.has_ended
+  proved require sink.emitted().flows.size == pipeline.outputs.size and sink.emitted().is_nothing()
 
   // The outputs are right for the whole input, whatever is in the part that wasn't read.
   claim every input: Flow {
-    if succeeds and source.may_hold(input) { result.is_right(pipeline, input) }
+    if succeeds and source.may_hold(input) { result.is_right(sink.emitted(), pipeline, input) }
   }
 
   // Each step's count, which `is_right` limits, is the number of times that it really ran.
@@ -211,44 +231,47 @@ fn run_while_reading(pipeline: Pipeline, edit source: RecordReader) -> Run {
   var fused = Machine(pipeline)
   while fused.wants_more() and source.next() is some(record) {
     invariant fused.pipeline == pipeline and fused.fed == source.given
+    invariant fused.is_on_course(sink.emitted())
     invariant every id: StreamId { fused.count_for(id) == machine.run_step(id).calls.size }
 
-    fused.feed(record)
+    fused.feed(record, edit sink)
   }
 
-  fused.finish(source.fault)
+  fused.finish(source.fault, edit sink)
 }
 
 fn print_outputs(outputs: [Output], streams: [Stream]) {
   io.with_stdout(
     add => for at, stream in streams {
-      if streams.size > 1 { add("# {outputs[at].name}\n") }
+      add("# {outputs[at].name}\n")
       for record in stream.records { add("{record.json()}\n") }
     }
   )
 }
 
+fn endings_of(streams: [Stream]) -> List<Ending> { streams.map(stream => stream.ending()) }
+
 // The code is 0 just when no output was cut short, and a bad line outranks a failed step.
-spec fn is_exit_code(code: u8, streams: [Stream]) -> Bool {
-  if any stream in streams { stream.fault is some(:source(_)) } { return code == bad_input }
-  code == if every stream in streams { stream.fault is none } { 0 } else { step_failed }
+spec fn is_exit_code(code: u8, endings: [Ending]) -> Bool {
+  if any ending in endings { ending.fault is some(:source(_)) } { return code == bad_input }
+  code == if every ending in endings { ending.fault is none } { 0 } else { step_failed }
 }
 
 // Says which outputs were cut short, and returns the exit code.
-fn report_faults(outputs: [Output], streams: [Stream]) -> u8 {
-  claim is_exit_code(result, streams)
+fn report_faults(outputs: [Output], endings: [Ending]) -> u8 {
+  claim is_exit_code(result, endings)
 
   var code: u8 = 0
-  for stream in streams {
-    some(:source(message)) = stream.fault else continue
+  for ending in endings {
+    some(:source(message)) = ending.fault else continue
     io.print_error(message)
     code = bad_input
     break
   }
 
-  for at, stream in streams {
-    fault = stream.fault else continue
-    count = stream.records.size.with_noun("record", "records")
+  for at, ending in endings {
+    fault = ending.fault else continue
+    count = ending.count.with_noun("record", "records")
     io.print_error("fuse: {outputs[at].name} stopped after {count}: {explanation_of(fault)}")
     code = max(code, step_failed)
   }

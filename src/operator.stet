@@ -15,6 +15,11 @@ pub type Fault =
 // All that a step passed on. A fault, whether its own or from before it, ends the records early.
 pub data Stream { records: List<Record>, fault: Fault? = none }
 
+// How many records a stream had, and what cut it short, if anything did.
+pub data Ending { count: Size, fault: Fault? }
+
+pub fn Stream.ending(self) -> Ending { Ending { count: @records.size, fault: @fault } }
+
 // A step, and what it remembers from the records so far.
 pub type Operator =
   | filter(Expression)

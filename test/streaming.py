@@ -69,7 +69,8 @@ def check_ending(chain):
                 child.stdout.close()
             ending = child.stderr.read(), child.wait()
             full = b"fuse: standard output: the disk is full\n", 2
-            assert ending == (full if is_disk_full else (b"", 141)), f"{chain}: {ending}"
+            closed = b"", -signal.SIGPIPE  # A shell gives this as 141.
+            assert ending == (full if is_disk_full else closed), f"{chain}: {ending}"
         finally:
             for process in (child, endless):
                 process.kill()
