@@ -1,6 +1,7 @@
 // The records that a sort or a group holds until its input ends.
 import ./evaluate { evaluate }
 import ./group_keys { key_of, list_key }
+import ./meaning
 import ./pipeline { Grouping, SortKey }
 import ./rules {
   can_group, distinct_keys, has_value, is_grouping_of, is_sort_of, key_fields, key_in, members,
@@ -199,5 +200,14 @@ pub fn Groups.records(self) -> List<Record> {
     if @are_of(@grouping, seen) { is_grouping_of(@grouping, seen, result) }
   }
 
-  @by_key.map((_, group) => group.tally.added_to(group.key, @grouping.totals))
+  claim result == meaning.records_of(self)
+
+  List.filled_by(@count(), at => @record_at(at))
+}
+
+pub fn Groups.record_at(self, at: Size) -> Record {
+  require at < @count()
+
+  group = @by_key.value_at(at)
+  group.tally.added_to(group.key, @grouping.totals)
 }

@@ -1,7 +1,8 @@
 // Runs a fused program. Each record goes as far down the tree as it can before the next is read.
+import ./buffers { Groups }
 import ./evaluate
 import ./fuse { Part }
-import ./meaning { Flow, Goal, copies_of, ended, flow_of, goal_for, passed_on }
+import ./meaning { Flow, Goal, copies_of, ended, flow_of, goal_for, held_by, passed_on, records_of }
 import ./operator { Copies, Effect, Fault, Operator, Stream }
 import ./pipeline { Pipeline, StreamId }
 import ./sink { Emitted, Lists, Sink }
@@ -483,6 +484,27 @@ fn feed_records(edit body: List<Node>, records: [Record], edit sink: any Sink) {
   }
 }
 
+// Each group's record is made only when its turn comes, so they're never all held.
+fn feed_groups(edit body: List<Node>, groups: Groups, edit sink: any Sink) {
+  spec before = state(old body, old sink)
+  proved require all_fit(body, sink.emitted())
+  claim if succeeds { has_taken(before, records_of(groups), state(body, sink)) }
+  claim every id: StreamId {
+    counted_in(body, id) == counted_in(old body, id) + run_step(id).calls.size
+  }
+
+  claim has_same_parts(old body, body)
+
+  for at in 0..groups.count() {
+    invariant has_same_parts(old body, body)
+    invariant all_keep_apart(old body, before.emitted, sink.emitted())
+    invariant is_partway(before, records_of(groups), at, state(body, sink))
+
+    if not is_any_open(body) { break }
+    feed_all(edit body, groups.record_at(at), edit sink)
+  }
+}
+
 // What the finished stages have done, by their ids.
 type Usages = Map<StreamId, Usage>
 
@@ -562,18 +584,21 @@ fn finish_node(take node: Node, fault: Fault?, edit sink: any Sink, edit usages:
     :output(at) => sink.end(at, fault)
     :stage(stage) => {
       usages[stage.id] = Usage { given: stage.given, held: stage.operator.held_count() }
+      spec held = held_by(stage.operator)
       var body = take stage.body
       match stage.status {
         :open => {
           if fault is none {
-            records = stage.operator.release()
             prove every goal: Goal {
               if delivers(old node, ended(none), goal, sink.emitted()) {
-                all_deliver(body, ended(none).after(records), goal, sink.emitted())
+                all_deliver(body, ended(none).after(held), goal, sink.emitted())
               }
             }
 
-            feed_records(edit body, records, edit sink)
+            match stage.operator {
+              :group(groups) => feed_groups(edit body, groups, edit sink)
+              other => feed_records(edit body, other.release(), edit sink)
+            }
           }
 
           // The body has now had all that this stage will pass on.

@@ -1,6 +1,7 @@
 // What a pipeline means, for claims to use: each stream is what its step makes of the whole of the
 // stream before it. What a step does with one record is taken from the operator module, and
 // rules.stet says what that has to come to.
+import ./buffers { Groups }
 import ./operator { Copies, Effect, Fault, Operator, Stream }
 import ./pipeline { Pipeline, Step }
 import ./value { Record, Value }
@@ -57,7 +58,7 @@ pub spec fn passed_on(operator: Operator, input: Flow) -> Flow {
 
   if operator.is_full() { return ended(none) }
   if input.records.size == 0 {
-    return if input.fault is none { whole(released(operator) else []) } else { input }
+    return if input.fault is none { whole(held_by(operator)) } else { input }
   }
 
   (next, effect) = accepted(operator, input.records[0]) else return ended(none)
@@ -74,11 +75,24 @@ pub spec fn copies_of(copies: Copies, items: [Value]) -> [Record] {
   items.map(item => copied(copies, item) else copies.record)
 }
 
+// What an operator passes on once its input has ended without a fault.
+pub spec fn held_by(operator: Operator) -> [Record] {
+  if operator is :group(groups) { records_of(groups) } else { released(operator) else [] }
+}
+
+pub spec fn records_of(groups: Groups) -> [Record] {
+  range_list(0, groups.count()).map(at => grouped(groups, at) else Record { fields: Frozen.of([]) })
+}
+
 // These let a spec function call the code. To a proof, each is none only if the call doesn't
 // return, as when memory runs out, so the fallbacks above describe no run that has a result.
 pub fn started(step: Step) -> Operator? { Operator(step) }
 pub fn released(operator: Operator) -> List<Record>? { operator.release() }
 pub fn copied(copies: Copies, item: Value) -> Record? { copies.with_item(item) }
+
+pub fn grouped(groups: Groups, at: Int) -> Record? {
+  if 0 <= at < groups.count() { groups.record_at(at) } else { none }
+}
 
 pub fn accepted(operator: Operator, record: Record) -> (Operator, Effect)? {
   var next = copy operator
