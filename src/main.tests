@@ -186,3 +186,26 @@ test "a bad line that no output reaches doesn't matter" with scenarios {
     }
   })
 }
+
+test "coalesce fails only on a fallback that it needs" with scenarios {
+  lines = [
+    `{"price":5,"total":0,"count":0}`,
+    `{"price":0,"total":1,"count":0}`,
+    `{"price":false,"total":"x","count":1}`,
+    `{"total":5,"count":2}`,
+    `{"price":null,"total":5,"count":0}`,
+    `{"price":7}`,
+  ]
+  pipeline = `output a = s | map {p: coalesce(price, total / count)}`
+  with_tool(() => {
+    expect run_on("run p.pipe", pipeline, lines.join(" ")) == CommandResult {
+      exit_code: 1,
+      stdout: [`{"p":5}`, `{"p":0}`, `{"p":false}`, `{"p":2.5}`, ""].join("\n"),
+      stderr: """
+        fuse: a stopped after 4 records: total / count divides by zero
+          in the record {lines[4]}
+
+        """,
+    }
+  })
+}
