@@ -51,6 +51,29 @@ test "a part that can't matter isn't worked out" {
   expect answer("[false and 1 / 0, true or 1 / 0, 1 if true else 1 / 0]") == "[false,true,1]"
 }
 
+test "a fallback counts just when what's before it is null, whether or not either fails" {
+  parts = [
+    "null",
+    "absent",
+    "false",
+    "true",
+    "0",
+    "price",
+    `""`,
+    "name",
+    "[]",
+    "[null]",
+    `{}`,
+    "1 / 0",
+    "-name",
+    "coalesce(absent, null)",
+    "coalesce(0, 1 / 0)",
+  ]
+  (first, second) = (each(parts), each(parts))
+  expect answer("coalesce({first}, {second})")
+    == answer(if answer(first) == "null" { second } else { first })
+}
+
 test "a value of the wrong kind is a failure" {
   expect answer("name * count") == "name * count can't be worked out from text and a number"
   expect answer("name < 1") == "name < 1 can't be worked out from text and a number"

@@ -100,8 +100,6 @@ def look_up(owner, key):
 
 def call(name, *arguments):
     first, last = arguments[0], arguments[-1]
-    if name == "coalesce":
-        return last if first is None else first
     if name == "contains" and type(first) is list:
         return rank(last) in map(rank, first)
     if first is None or last is None:
@@ -155,6 +153,9 @@ def evaluate(node, names):
         return None if None in seen else not deciding
     if kind is ast.IfExp:
         return value(node.body if truth(node.test) else node.orelse)
+    if kind is ast.Call and node.func.id == "coalesce":
+        first = value(node.args[0])
+        return value(node.args[1]) if first is None else first
     if kind is ast.Call:
         return call(node.func.id, *map(value, node.args))
     if kind is ast.List:
@@ -204,7 +205,8 @@ def passed_on(step, records):
     if kind == "map":
         return [of_kind(value_in(record, parts[0]), dict) for record in records]
     if kind == "flatten":
-        lists = [of_kind(call("coalesce", value_in(r, parts[0]), []), list) for r in records]
+        found = [value_in(record, parts[0]) for record in records]
+        lists = [[] if items is None else of_kind(items, list) for items in found]
         return [{**r, parts[1]: item} for r, items in zip(records, lists) for item in items]
     if kind == "limit":
         return records[: parts[0]]
