@@ -16,8 +16,6 @@
 - **Should `flatten order.items` replace the inner list?** It's short for
   `flatten order.items as items`, so `order` is unchanged, and any field `items` is overwritten. It
   could instead replace the inner list, or be refused without `as`.
-- **Should `coalesce` skip its second argument if the first isn't null, as in SQL?** It works out
-  both, so `coalesce(price, total / count)` fails on a count of 0 even where there's a price.
 - **Should half of a surrogate pair, such as `"\ud800"`, be refused?** It's read as U+FFFD with no
   warning, so two texts that differ only there are `==`. Refusing would stop a run on text that
   another program cut in the middle of an emoji.

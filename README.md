@@ -95,6 +95,7 @@ and `coalesce(a, b)`.
 - Numbers are exact decimals. Only `/` and `avg` round, to 12 places.
 - A missing field is null, which is passed along as in SQL, except that `==` and `!=` compare it
   like any value.
+- `coalesce(a, b)` works out `b` only if `a` is null. False, 0 and `""` aren't null.
 - Any other value of the wrong kind, or a division by zero, fails the step. That ends the outputs
   below it, which keep their records so far, and the other outputs carry on.
 

@@ -30,6 +30,10 @@ pub fn evaluate(expression: Expression, record: Record) -> Value {
     } else {
       evaluate(otherwise, record)
     }
+    :call(:coalesce, [first, fallback]) => match evaluate(first, record) {
+      :null => evaluate(fallback, record)
+      value => value
+    }
     :call(function, arguments) =>
       call(function, arguments.map(argument => evaluate(argument, record)), expression)
     :list(items) => :list(Frozen.of(items.map(item => evaluate(item, record))))
@@ -115,7 +119,6 @@ fn checked(take number: Number, whole: Expression) -> Value {
 
 fn call(function: Function, arguments: [Value], whole: Expression) -> Value {
   match (function, arguments) {
-    (:coalesce, [first, second]) => if first is :null { second } else { first }
     (:contains, [:list(items), wanted]) => :bool(items.value.any(item => item.compare(wanted) == 0))
     _ if arguments.has(:null) => :null
     (:contains, [:text(text), :text(part)]) => :bool(text.value.contains(part.value))
