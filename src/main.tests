@@ -209,3 +209,26 @@ test "coalesce fails only on a fallback that it needs" with scenarios {
     }
   })
 }
+
+test "every command refuses a flatten that would overwrite another field" with scenarios {
+  command = each("run", "compare", "compile")
+  pipeline = "output a = s | flatten order.items | limit 5"
+  with_tool(() => {
+    expect run_on("{command} p.pipe", pipeline, `{"items":"gift","order":{"items":[1,2]}}`)
+      == refused("p.pipe:2:36: expected \"as\" and a name for each item")
+  })
+}
+
+test "an inner list is flattened under the name that it's given" with scenarios {
+  pipeline =
+    `output a = s | flatten order.items as item | flatten it.tags | map {items, item, tags}`
+  line = `{"items":"gift","tags":["x"],"order":{"items":[1,2]}}`
+  with_tool(() => {
+    expect run_on("run p.pipe", pipeline, line) == CommandResult {
+      stdout: `{"items":"gift","item":1,"tags":"x"}`
+        + "\n"
+        + `{"items":"gift","item":2,"tags":"x"}`
+        + "\n",
+    }
+  })
+}
