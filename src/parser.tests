@@ -156,3 +156,18 @@ test "wherever fields are listed, they're accepted just when their names all dif
     expect found.contains(": two fields are named ")
   }
 }
+
+test "with no name, a flatten is accepted just when it replaces the list that it reads" {
+  parts = ["", ".a", ".b", "[0]", `["a"]`]
+  root = each("it", "(it)", "a", "(a)", "[it]", `{a: b}`, "coalesce(a, it)", "-a", "b + a")
+  items = root + each(parts) + each(parts)
+  bare = "source s output x = s | flatten {items}"
+  expect mistake("{bare} as item") == "no mistake"
+
+  field = items.replace("(it)", "it").replace("(a)", "a").trim_prefix("it.")
+  if field is "a" | "b" {
+    expect parse(bare).steps[0].step.text() == "flatten {field} as {field}"
+  } else {
+    expect mistake(bare).ends_with(": expected \"as\" and a name for each item")
+  }
+}
