@@ -13,9 +13,6 @@
 - **Should `sum`, `avg` and `round` fail past 1,000 digits, as `+` does?** They give the answer,
   which can be a few digits longer, as for the sum of 9e999 and 9e999. This tool then refuses that
   number as input.
-- **Should `flatten order.items` replace the inner list?** It's short for
-  `flatten order.items as items`, so `order` is unchanged, and any field `items` is overwritten. It
-  could instead replace the inner list, or be refused without `as`.
 - **Should half of a surrogate pair, such as `"\ud800"`, be refused?** It's read as U+FFFD with no
   warning, so two texts that differ only there are `==`. Refusing would stop a run on text that
   another program cut in the middle of an emoji.

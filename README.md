@@ -77,7 +77,7 @@ before that, or before a name alone, makes it an output. Line breaks are free, e
 |-|-|
 | `filter total > 50` | The records whose condition is true |
 | `map {id, total: price * quantity}` | A new record for each. `{**it, total: ...}` keeps the old fields |
-| `flatten items as item` | A copy of the record for each item, and none for null. `flatten items` replaces the list with the item |
+| `flatten items as item` | A copy of the record for each item, and none for null. `flatten items` replaces the list with the item. Anything but a field of the record itself, such as `order.items`, needs `as` |
 | `limit 10`, `skip 10` | The first ten records, or all but those |
 | `running {so_far: sum(total)}` | Each record, with totals up to and including it |
 | `sort by total desc, id` | The records in order. Ties keep their order |

@@ -139,7 +139,9 @@ fn parse_step(edit input: Scanner) -> Step {
 fn parse_flatten(edit input: Scanner) -> Flatten {
   items = parse_expression(edit input)
   if eat_optional_word(edit input, "as") { return Flatten { items, name: parse_name(edit input) } }
-  :field(_, name) = items else fail input.error("expected \"as\" and a name for each item")
+
+  // The last name of a deeper path could be that of another field, which the items would overwrite.
+  :field(:current, name) = items else fail input.error("expected \"as\" and a name for each item")
   Flatten { items, name }
 }
 
