@@ -23,6 +23,7 @@ pub Printer is Sink {
 
   fn emit(edit self, _output: Size, record: Record) fails io.Error {
     claim Console.print.calls.map(call => call.args.t) == [record.json()]
+    claim never uses Stdout except [Console.print, flush]
 
     Console.print(record.json())
     @printed = proof_only(@printed + [record])
@@ -35,5 +36,7 @@ pub Printer is Sink {
 
 // Fails if anything that was printed has been lost.
 pub fn flush() {
+  claim Stdout.write never called
+
   io.with_stdout(_ => {})
 }
