@@ -1,6 +1,6 @@
 #!/usr/bin/env python3
 """Checks that `run` in the built program, $PROGRAM, prints a lone output's records before it waits
-for more input, and ends when they have nowhere to go."""
+for more input, ends when they have nowhere to go, and says if it couldn't read them all."""
 import os
 import signal
 import subprocess
@@ -77,6 +77,20 @@ def check_ending(chain):
                 process.wait()
 
 
+def check_failed_read():
+    """The file is emptied while the program waits for its output to be read."""
+    with open("shrinking.jsonl", "w") as file:
+        file.write("{}\n" * 1_000_000)
+    child = start("source s output s", "shrinking.jsonl", stdout=PIPE, stderr=PIPE, text=True)
+    first = child.stdout.readline()
+    os.truncate("shrinking.jsonl", 0)
+    lines = [first, *child.stdout]
+    message, stopped = child.stderr.read().splitlines()
+    assert set(lines) == {"{}\n"} and child.wait() == 2
+    assert message.startswith("fuse: shrinking.jsonl: "), message
+    assert stopped == f"fuse: s stopped after {len(lines):,} records: the source was cut short"
+
+
 signal.signal(signal.SIGALRM, give_up)
 if not os.path.exists("records.fifo"):
     os.mkfifo("records.fifo")
@@ -96,3 +110,5 @@ many = f"| flatten {list(range(100))} as x " * 6
 check_ending("s")
 for buffer in ["", "| sort by it", "| group by x"]:
     check_ending(f"s | limit 1 {buffer} {many}")
+
+check_failed_read()
