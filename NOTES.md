@@ -1,22 +1,5 @@
 # Notes
 
-## Open questions about the spec
-- **What is the pipeline language?** The spec gives none, so README.md defines one. A file has one
-  source, since no step joins two, and records are JSON Lines.
-- **What if a step fails on a record?** Fusing changes which records a step sees, so stopping the
-  whole run would make the two versions disagree, and a null would hide bad data. Here a failure
-  ends only the outputs below that step, and each keeps the records that came before it. An output
-  whose limit was already full hasn't failed.
-- **Is the loop program for a person or a machine?** It's printed for a person, in the style of
-  Python, and this tool runs it. It doesn't come with a library that would run it elsewhere. It
-  leaves out what follows a failure, since showing that would put a `try` around each step.
-- **Should `sum`, `avg` and `round` fail past 1,000 digits, as `+` does?** They give the answer,
-  which can be a few digits longer, as for the sum of 9e999 and 9e999. This tool then refuses that
-  number as input.
-- **Should half of a surrogate pair, such as `"\ud800"`, be refused?** It's read as U+FFFD with no
-  warning, so two texts that differ only there are `==`. Refusing would stop a run on text that
-  another program cut in the middle of an emoji.
-
 ## Rules that must always hold
 1. Each output of the fused program has exactly the records of the plain one, in the same order.
 2. A limit stops only its own branch. An output has the same records whether it's run alone or with
@@ -28,6 +11,10 @@
 6. A failure is never hidden: an output that's cut short says so, and the exit code isn't 0.
 
 ## Other rules
+- The pipeline language is the one in README.md. A file has one source, since no step joins two.
+- A failure ends only the outputs below that step. One whose limit was already full hasn't failed.
+- The printed loops are for reading, and leave out what follows a failure. They come with no library
+  that would run them elsewhere.
 - Two chains share their steps as far as they're written alike, even with no name in common. Steps
   are never reordered, so a limit after a sort doesn't shrink the sort's buffer.
 - The plain version runs every step as written, even one that leads to no output.
@@ -42,11 +29,13 @@
 - With no values, `sum` and `count` are 0, and `avg`, `min` and `max` are null.
 - Numbers are printed in their shortest plain form, so 1.50 is 1.5 and 1e3 is 1000. A half is
   rounded away from zero, and `%` has the sign of its divisor. `+` also joins texts.
+- `sum`, `avg` and `round` give their answer even past 1,000 digits, as for the sum of 9e999 and
+  9e999, though this tool would refuse that number as input.
 - A position past either end of a list gives null, however far past it is. A fraction there fails.
 - Blank lines among the records are skipped. A line is bad if it isn't one JSON object, repeats a
   field's name or is past a limit below.
-- For a bad line, `run` first gives its number and what's wrong, once, and then names each output
-  that was cut short, with its count of records. One that a step had already failed keeps that reason.
+- For a bad line, `run` gives its number and what's wrong, once, and then names each output that was
+  cut short, with its count of records. One that a step had already failed keeps that reason.
 - A read that fails partway ends the source as a bad line does. Input that can't be read at all,
   such as a folder, is refused with no output.
 - `run` finds that its reader has gone when it next prints, and then ends as SIGPIPE makes it, with

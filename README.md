@@ -93,6 +93,8 @@ numbers, `"text"`, `true`, `false`, `null`, `[lists]` and `{records}`; `a.b`, `i
 and `coalesce(a, b)`.
 
 - Numbers are exact decimals. Only `/` and `avg` round, to 12 places.
+- Half of a surrogate pair, such as `"\ud800"`, is read as U+FFFD with no warning, so two texts that
+  differ only there are `==`.
 - A missing field is null, which is passed along as in SQL, except that `==` and `!=` compare it
   like any value.
 - `coalesce(a, b)` works out `b` only if `a` is null. False, 0 and `""` aren't null.
@@ -106,12 +108,15 @@ it, on which the runs finish and don't run out of memory. They take an expressio
 whether it fails, from the code. They say nothing of speed.
 
 **Fusing is proved to change nothing** (src/guarantees.stet, and the claims of `machine.run`,
-`fuse.fuse` and `main.run_while_reading`):
+`fuse.fuse`, `main.run`, `main.run_while_reading` and src/printer.stet):
 - Each output of the fused version has the same records as the plain one, in the same order, and
-  the same failure if there is one. Every output has a place in the fused program.
+  the same failure if there is one. Every output has just one place in the fused program.
 - That holds for `run` too, which feeds the fused program as it reads. When it stops early, no
-  records that it left unread could have changed an output. It hands those outputs to be printed,
-  and picks the exit code 0 just when none was cut short, and 2 if a bad line cut one short.
+  records that it left unread could have changed an output. Unless reading can't start or a write
+  fails, its exit code is 2 if a bad line cut an output short, 1 if only failed steps did, and 0 if
+  none was cut short.
+- With one output, `run` prints each of those records once, in order, and counts them rightly. With
+  several, it hands them to be printed, and laying them out is only tested.
 - `--output NAME` gives that output just as a run of all the outputs does.
 - Adding steps and outputs, with whatever limits, never changes an output that was already there.
 - The fused program never has the same step twice after the same chain of steps, and runs no step
@@ -142,9 +147,11 @@ states the rules without it, and `plain.run` claims them:
   pipelines and 600 more, and they have to give the same records, read as many, and run each step
   as often. They don't show what follows a failure, so if there's one, each output's loops are
   printed and run alone, up to it.
-- That `run` holds records only in sorts, groups and outputs. test/memory.py measures its peak
-  memory on 400,000 records, for six pipelines with small outputs. It also checks that the records
-  which hold one large value share it.
+- That with one output, `run` holds records only in sorts and groups. test/memory.py measures its
+  peak memory on 400,000 records, and as it prints from the source, a flatten, a sort and a group.
+  It also checks that the records which hold one large value share it.
+- That ready records appear before `run` waits for input, and that it ends when its reader goes or
+  the disk is full. test/streaming.py gives 300 random pipelines their input a line at a time.
 - That a very long text or a very wide record takes seconds, in test/large.sh.
 - That limits stop work early, the explanations, and `compare`'s report and exit code.
 - Parsing, reading and printing records, which lines are bad, the wording of failures, and the exit

@@ -219,6 +219,16 @@ test "every command refuses a flatten that would overwrite another field" with s
   })
 }
 
+test "a total or a rounded number can pass 1,000 digits" with scenarios {
+  nines = "9".repeat(1000)
+  with_tool(() => {
+    expect run_on("run p.pipe", `output a = s | group {t: sum(n)}`, `{"n":9e999} {"n":9e999}`)
+      == CommandResult { stdout: "\{\"t\":18{"0".repeat(999)}}\n" }
+    expect run_on("run p.pipe", `output a = s | map {r: round(n, 0)}`, "\{\"n\":{nines}.5}")
+      == CommandResult { stdout: "\{\"r\":1{"0".repeat(1000)}}\n" }
+  })
+}
+
 test "an inner list is flattened under the name that it's given" with scenarios {
   pipeline =
     `output a = s | flatten order.items as item | flatten it.tags | map {items, item, tags}`

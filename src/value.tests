@@ -8,6 +8,10 @@ test "a record reads back, with its fields in order" {
   expect Record.parse(` { "n" : 1.50e1 } `).json() == `{"n":15}`
 }
 
+test "half of a surrogate pair is read as U+FFFD" {
+  expect value(each(`"a\ud800"`, `"a\udc00"`)) == text_value("a\u{fffd}")
+}
+
 test "a line that isn't one record is refused" {
   line = each("[1]", "3", "\{", `{"a":1}{"a":2}`, `{"a":1,"a":2}`, `{"a":1e9999}`)
   expect Record.parse(line) fails BadRecord { .. }
