@@ -74,8 +74,6 @@ pub fn run(pipeline: Pipeline, records: [Record], fault: Fault? = none) -> Run {
 
   var machine = Machine(pipeline), lists = Lists(pipeline.outputs.size)
   for record in records {
-    invariant machine.is_on_course(lists.emitted())
-
     if not machine.wants_more() { break }
     machine.feed(record, edit lists)
   }
@@ -369,7 +367,6 @@ fn feed_all(edit body: List<Node>, record: Record, edit sink: any Sink) {
   claim has_same_parts(old body, body)
 
   for at in 0..body.size {
-    invariant body.size == (old body).size and has_same_parts(old body, body)
     invariant all_keep_apart(old body, (old sink).emitted(), sink.emitted())
     invariant every rest: Flow, goal: Goal {
       if all_deliver(old body, rest.after([record]), goal, (old sink).emitted()) {
@@ -541,7 +538,6 @@ fn finish_all(take body: List<Node>, fault: Fault?, edit sink: any Sink, edit us
   }
 
   for done, node in take body {
-    invariant all_keep_apart((old body)[..done], (old sink).emitted(), sink.emitted())
     invariant every goal: Goal {
       if all_deliver(old body, ended(fault), goal, (old sink).emitted()) {
         (every later in done..(old body).size {
