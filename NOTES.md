@@ -6,9 +6,12 @@
    others, even when the input has a bad line.
 3. A step that several outputs use is computed once per record.
 4. Between steps, records are held only for a sort or a group that some output needs, and each such
-   buffer is explained. With one output, `run` holds no other records.
+   buffer is explained. With one output, or with `--into`, `run` holds no other records.
 5. The loop program that's printed is the one that was run and compared.
 6. A failure is never hidden: an output that's cut short says so, and the exit code isn't 0.
+7. With `--into`, `NAME.jsonl` is as it was before the run, or the whole of that output from one
+   run, even after a kill or a failed write. It has the bytes that `--output NAME` would print.
+8. A run with `--into` changes only its own outputs' files, and a refused one changes none.
 
 ## Other rules
 - The pipeline language is the one in README.md. A file has one source, since no step joins two.
@@ -40,6 +43,21 @@
   such as a folder, is refused with no output.
 - `run` finds that its reader has gone when it next prints, and then ends as SIGPIPE makes it, with
   141 in a shell. It finds that a write failed, as on a full disk, within 1,000 records.
+- With `--into`:
+  - The files get their names only once all of them are on the disk. So a failed write replaces no
+    `NAME.jsonl`, and leaves the partial files. A kill or a failure among the renames can leave some
+    outputs new and some old.
+  - Records reach their partial files before the run waits for more input, so that's the latest that
+    a failed write is found. A partial file that something else removes or resizes fails the run.
+  - A new file keeps the permissions of the `NAME.jsonl` that it will replace.
+  - A link at an output's name is replaced, and what it leads to is left alone. But a link of either
+    kind between that name and RECORDS or PIPELINE makes them one file, so the run is refused.
+    Standard input isn't a named file, and may come from one that the run replaces.
+  - Two runs clash if they have the same FOLDER, even with no output in common. There's no lock
+    file. On a network disk, a run on another machine may go unnoticed.
+  - A pipe that's silent at the start counts as readable, and the run takes FOLDER while it waits.
+    If its first read fails later, that ends the source as a bad line does.
+  - If FOLDER can't be made, any empty folders that were just made above it stay.
 - The spec gives no limits. These are there so that no input overflows the stack, and no number
   fills the memory:
   - A number that's read, or made by `+ - * / %`, has up to 1,000 digits on each side of the point.
