@@ -1,6 +1,7 @@
 // The command line: reads the files, and prints what the other modules make of them.
 import cli
 import io
+import json
 import scan
 import ./compare { Comparison }
 import ./evaluate
@@ -10,6 +11,7 @@ import ./listing
 import ./machine { Machine, Work }
 import ./meaning { Flow }
 import ./operator { Ending, Fault, Stream }
+import ./output_files { OutputFiles }
 import ./parser
 import ./pipeline { Output, Pipeline, StreamId }
 import ./plain
@@ -26,11 +28,12 @@ type Command =
   | run(pipeline: cli.File, records: cli.File?, RunOptions)  // print the fused program's records
 
 data RunOptions {
-  output: Text?,  // work out only this output
+  output: Text?,    // work out only this output
+  into: cli.File?,  // write each output to NAME.jsonl in this folder, and print a summary
 }
 
 Command is cli.Cli
-RunOptions is cli.Cli { output as "-o --output NAME" }
+RunOptions is cli.Cli { output as "-o --output NAME", into as "--into FOLDER" }
 
 const step_failed: u8 = 1
 const bad_input: u8 = 2
@@ -66,11 +69,12 @@ fn execute(command: Command) -> u8 {
     :compile(file) => compile(read_pipeline(file))
     :compare(file, records) => compare_versions(read_pipeline(file), records)
     :run(file, records, options) => {
-      pipeline = read_pipeline(file)
-      run(
-        if options.output is some(name) { only_output(pipeline, name) } else { pipeline },
-        records,
-      )
+      written = read_pipeline(file)
+      pipeline = if options.output is some(name) { only_output(written, name) } else { written }
+      match options.into {
+        some(folder) => run_into(pipeline, records, folder)
+        none => run(pipeline, records)
+      }
     }
   }
 }
@@ -207,6 +211,16 @@ fn run(pipeline: Pipeline, file: cli.File?) -> u8 {
   _ = run_while_reading(pipeline, edit source, edit lists)
   print_outputs(pipeline.outputs, lists.streams)
   report_faults(pipeline.outputs, endings_of(lists.streams))
+}
+
+fn run_into(pipeline: Pipeline, file: cli.File?, folder: cli.File) -> u8 {
+  var source = RecordReader(file)
+  var files = OutputFiles.create(folder.path(), pipeline.outputs)
+  _ = run_while_reading(pipeline, edit source, edit files)
+  endings = files.endings()
+  outcomes = files.finish()
+  io.with_stdout(add => for outcome in outcomes { add("{json.encode(outcome)}\n") })
+  report_faults(pipeline.outputs, endings)
 }
 
 fn run_while_reading<S: Sink>(pipeline: Pipeline, edit source: RecordReader, edit sink: S) -> Work {
