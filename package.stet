@@ -2,5 +2,7 @@ stet 55 sha384:26ddffcae810c9e652173bd82c143449b901fbec22662ef3d37be99e9c436ea6b
 
 // All that this program may access. If its code needs more, stet check says what to add.
 limits src/main.stet
-  may read args
+  // It only reads the files that the command line names. But under `args`, one that's a link inside
+  // the --into folder couldn't be read, nor compared with the files that a run would replace.
+  may read anything
   may edit $--into

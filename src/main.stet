@@ -3,6 +3,7 @@ import cli
 import io
 import json
 import scan
+import tasks
 import ./compare { Comparison }
 import ./evaluate
 import ./explain
@@ -11,7 +12,7 @@ import ./listing
 import ./machine { Machine, Work }
 import ./meaning { Flow }
 import ./operator { Ending, Fault, Stream }
-import ./output_files { OutputFiles }
+import ./output_files { Clash, OutputFiles }
 import ./parser
 import ./pipeline { Output, Pipeline, StreamId }
 import ./plain
@@ -25,7 +26,8 @@ type Command =
   | compile(pipeline: cli.File)  // print the loop program, and explain its buffers
   // run the plain and fused versions side by side
   | compare(pipeline: cli.File, records: cli.File?)
-  | run(pipeline: cli.File, records: cli.File?, RunOptions)  // print the fused program's records
+  // print the fused program's records, or write them --into a folder
+  | run(pipeline: cli.File, records: cli.File?, RunOptions)
 
 data RunOptions {
   output: Text?,    // work out only this output
@@ -47,6 +49,7 @@ fn main() -> u8 {
   execute(command) catch failure {
     io.print_error(match failure {
       Refusal(refusal) => refusal.message
+      Clash(clash) => "fuse: {clash.message()}"
       io.Error(error) => message_for(error)
     })
 
@@ -72,7 +75,7 @@ fn execute(command: Command) -> u8 {
       written = read_pipeline(file)
       pipeline = if options.output is some(name) { only_output(written, name) } else { written }
       match options.into {
-        some(folder) => run_into(pipeline, records, folder)
+        some(folder) => run_into(pipeline, file, records, folder)
         none => run(pipeline, records)
       }
     }
@@ -97,6 +100,7 @@ type RecordReader {
   reader: io.Reader,
   name: Text,
   line_number: Int = 0,
+  is_readable: Bool = false,
   fault: Fault? = none,
   given: ProofOnly<List<Record>> = proof_only([]),
   has_ended: ProofOnly<Bool> = proof_only(false),
@@ -118,6 +122,27 @@ fn RecordReader.new(file: cli.File?) -> RecordReader {
   }
 }
 
+// A stream that can't be read fails at once, so this only has to be long enough to try a read.
+const first_read_wait = 100ms
+
+// Fails if the input can't be read at all. A stream that's still silent counts as readable, so that
+// a run needn't wait for its first record before it takes its folder.
+fn RecordReader.check_readable(edit self, file: cli.File?) {
+  is_folder = file is some(named) and io.stat(named.path())?.kind == :folder
+  if is_folder or @reader.size() is not none {
+    _ = @reader.fill(1)
+  } else {
+    _ = tasks.limit_waits(first_read_wait, () => @reader.fill(1)) catch io.Error {
+      reason: :busy | :canceled,
+      ..,
+    } {
+      0
+    }
+  }
+
+  @is_readable = true
+}
+
 // Returns none once the source ends, which a bad line or a failed read makes it do early. It only
 // fails if the input can't be read at all, as when it's a folder.
 fn RecordReader.next(edit self) -> Record? {
@@ -134,7 +159,7 @@ fn RecordReader.next(edit self) -> Record? {
   record = @read_record() catch failure {
     @fault = :source(match failure {
       BadRecord(bad) => "{@name}:{@line_number}: {bad.reason}"
-      io.Error(error) => if @line_number > 0 { message_for(error) } else { fail error }
+      io.Error(error) => if @is_readable { message_for(error) } else { fail error }
     })
 
     none
@@ -148,6 +173,7 @@ fn RecordReader.next(edit self) -> Record? {
 fn RecordReader.read_record(edit self) -> Record? {
   while @reader.read_line() is some(line) {
     @line_number += 1
+    @is_readable = true
     if not line.trim().is_empty() { return Record.parse(line) }
   }
 
@@ -213,9 +239,18 @@ fn run(pipeline: Pipeline, file: cli.File?) -> u8 {
   report_faults(pipeline.outputs, endings_of(lists.streams))
 }
 
-fn run_into(pipeline: Pipeline, file: cli.File?, folder: cli.File) -> u8 {
-  var source = RecordReader(file)
-  var files = OutputFiles.create(folder.path(), pipeline.outputs)
+fn run_into(
+  pipeline: Pipeline,
+  pipeline_file: cli.File,
+  records: cli.File?,
+  folder: cli.File,
+) -> u8 {
+  var source = RecordReader(records)
+  if Machine(pipeline).wants_more() { source.check_readable(records) }
+
+  var inputs: List<cli.File> = [pipeline_file]
+  if records is some(file) { inputs.push(file) }
+  var files = OutputFiles.create(folder.path(), pipeline.outputs, inputs)
   _ = run_while_reading(pipeline, edit source, edit files)
   endings = files.endings()
   outcomes = files.finish()

@@ -1,4 +1,5 @@
 // These tests run the real main on a simulated machine.
+import file_details
 import server/scenarios { CommandResult, run_command }
 
 const shop: [u8] = embed "../examples/shop.pipe"
@@ -399,5 +400,97 @@ test "a full disk ends the run, and replaces no file" with scenarios {
     expect run_command("run p.pipe --into out", input: "\{}\n")
       == refused("fuse: out/few.jsonl.partial: the disk is full")
     expect text_of("out/few.jsonl") == "old " and text_of("out/s.jsonl") is none
+  })
+}
+
+// Expects a run to be refused, with every file and folder left as it was.
+fn expect_refusal(command: Str, message: Str) {
+  before = scenarios.main_host().edit_disk(disk => (disk.files, disk.folders))
+  expect run_command(command, input: "\{}\n") == refused(message)
+  expect scenarios.main_host().edit_disk(disk => (disk.files, disk.folders)) == before
+}
+
+test "what run refuses makes no folder and changes no file" with scenarios {
+  folder = each("out", "new/out")
+  with_tool(() => {
+    scenarios.write_file("out/ratio.jsonl.partial", "stale\n")
+    scenarios.write_file("bad.pipe", "source s\noutput a = t\n")
+    expect_refusal("run bad.pipe --into {folder}", "bad.pipe:2:12: \"t\" isn't defined above")
+    expect_refusal("run ratio.pipe x --into {folder}", "fuse: x: no such file or folder")
+    expect_refusal("run ratio.pipe out --into {folder}", "fuse: out: it's a folder")
+    expect_refusal(
+      "run ratio.pipe -o x --into {folder}",
+      "fuse: there's no output \"x\", only ratio, s",
+    )
+  })
+}
+
+test "--into doesn't read a source that no output needs" with scenarios {
+  with_tool(() => {
+    expect run_on("run p.pipe . --into out", "output a = s | limit 0", "")
+      == CommandResult { stdout: whole("a", 0) }
+  })
+}
+
+test "a file where the folder goes, or a folder where a file goes, is refused" with scenarios {
+  name = each("s.jsonl", "s.jsonl.partial")
+  with_tool(() => {
+    expect_refusal("run ratio.pipe --into shop.pipe", "fuse: shop.pipe: it isn't a folder")
+    expect_refusal("run ratio.pipe --into shop.pipe/a", "fuse: shop.pipe/a: it isn't a folder")
+    scenarios.write_file("out/ratio.jsonl.partial", "stale\n")
+    scenarios.write_file("out/{name}/x", "")
+    scenarios.remove_file("out/{name}/x")
+    expect_refusal("run ratio.pipe --into out", "fuse: out/{name}: it's a folder")
+    expect run_command("run ratio.pipe --into out -o ratio").stdout == whole("ratio", 0)
+  })
+}
+
+test "a run can't replace its own records or pipeline, by any path" with scenarios {
+  name = each("first.jsonl", "first.jsonl.partial")
+  with_tool(() => {
+    scenarios.write_file("out/{name}", "source s output other = s output first = s")
+    scenarios.main_host().run_function(() => {
+      file_details.make_symlink_below(io.Folder.open_to_edit("."), at: "soft", to: "out/{name}")
+      file_details.make_hard_link("out/{name}", "hard")
+    })
+
+    for path in ["out/{name}", "out/../out/{name}", "soft", "hard"] {
+      message = "fuse: {path} is an input, and this run would replace it as out/{name}"
+      expect_refusal("run first.pipe {path} --into out", message)
+      expect_refusal("run {path} --into out", message)
+    }
+  })
+}
+
+test "a link at an output's name is replaced, unless it leads to an input" with scenarios {
+  name = each("first.jsonl", "first.jsonl.partial")
+  with_tool(() => {
+    scenarios.write_file("out/other", "kept")
+    scenarios.main_host().run_function(() => {
+      file_details.make_symlink("../orders.jsonl", "out/{name}")
+      file_details.make_symlink("../first.pipe", "out/link.pipe")
+    })
+
+    for path in ["orders.jsonl", "out/{name}"] {
+      message = "fuse: {path} is an input, and this run would replace it as out/{name}"
+      expect_refusal("run first.pipe {path} --into out", message)
+    }
+
+    expect run_command("run out/link.pipe --into out", input: "\{}").stdout == whole("first", 1)
+    expect text_of("out/first.jsonl") == "\{} " and text_of("out/other") == "kept"
+    expect scenarios.read_file_bytes("orders.jsonl") == orders
+  })
+}
+
+test "names that differ only in case are refused, if both would be written" with scenarios {
+  with_tool(() => {
+    scenarios.write_file("p.pipe", "source s output Paid = s output s output pAID = s")
+    expect_refusal(
+      "run p.pipe --into out",
+      "fuse: the outputs Paid and pAID differ only in case, so on some disks they'd be one file",
+    )
+
+    expect run_command("run p.pipe --into out -o pAID").stdout == whole("pAID", 0)
+    expect run_command("run p.pipe").stdout == "# Paid\n# s\n# pAID\n"
   })
 }

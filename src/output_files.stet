@@ -1,5 +1,6 @@
 // Writes each output to its own file in a folder. A file is partial until the run has ended, and
 // only a complete one then takes the place of the old.
+import cli
 import io
 import json { Json }
 import ./meaning { Flow }
@@ -53,12 +54,62 @@ fn OutputFile.outcome(self) -> Outcome {
   }
 }
 
+// A reason not to write into the folder.
+pub type Clash =
+  | same_but_for_case(first: Text, second: Text)
+  | replaces_input(input: Text, file: Text)
+
+pub fn Clash.message(self) -> Text {
+  match self {
+    :same_but_for_case(first, second) =>
+      "the outputs {first} and {second} differ only in case, so on some disks they'd be one file"
+    :replaces_input(input, file) => "{input} is an input, and this run would replace it as {file}"
+  }
+}
+
+fn check_names_differ(outputs: [Output]) {
+  var seen = Map<Text, Text>()
+  for output in outputs {
+    key = output.name.lower_ascii()
+    if seen.get(key) is some(first) { fail Clash.same_but_for_case(first, output.name) }
+    seen[key] = output.name
+  }
+}
+
+fn check_replaceable(folder: io.Folder, path: Path, name: Str, inputs: [cli.File]) {
+  found = folder.stat(name) else return
+  if found.kind is :folder { fail folder.error(name, :is_folder) }
+
+  // A link is followed just to see where it leads, which may be nowhere.
+  target = if found.kind is :link {
+    link: Path = "{path}/{name}"
+    io.stat(link.any_links()) catch io.Error { reason: :invalid | :denied, .. } { none }
+  } else {
+    found
+  }
+
+  for input in inputs {
+    if target is some(replaced)
+        and io.stat(input.path()) is some(named)
+        and named.is_same_file(replaced) {
+      fail Clash.replaces_input(input.text(), folder.name_of(name))
+    }
+  }
+}
+
 pub unique type OutputFiles { folder: io.Folder, files: List<OutputFile>, pending_bytes: Size = 0 }
 
-// Starts an empty partial file for each output.
-pub fn OutputFiles.create(path: Path, outputs: [Output]) -> OutputFiles {
+// Starts an empty partial file for each output, unless there's a reason to refuse any of them.
+// `inputs` are the files that the run reads.
+pub fn OutputFiles.create(path: Path, outputs: [Output], inputs: [cli.File]) -> OutputFiles {
+  check_names_differ(outputs)
   files = outputs.map(output => OutputFile { output: output.name })
   folder = io.Folder.open_or_create(path)
+  for file in files {
+    check_replaceable(folder, path, file.whole_name(), inputs)
+    check_replaceable(folder, path, file.partial_name(), inputs)
+  }
+
   for file in files { file.create(folder) }
   OutputFiles { folder, files }
 }
