@@ -494,3 +494,35 @@ test "names that differ only in case are refused, if both would be written" with
     expect run_command("run p.pipe").stdout == "# Paid\n# s\n# pAID\n"
   })
 }
+
+test "a run keeps others out of its folder until it ends or is killed" with scenarios {
+  is_killed = each(false, true)
+  so_far = each("", "\{\"n\":1}\n")
+  with_tool(() => {
+    slow = scenarios.start_command("run ratio.pipe --into out")
+    slow.type_text(so_far)
+    scenarios.wait(1s)
+    expect_refusal("run ratio.pipe --into out", "fuse: another run is still writing into out")
+    expect_refusal("run first.pipe --into ./out", "fuse: another run is still writing into ./out")
+    expect run_command("run first.pipe --into out/inner").stdout == whole("first", 0)
+
+    if is_killed { slow.signal(:kill) } else { slow.close_input() }
+    _ = slow.wait_for_exit(1s)
+    expect scenarios.read_file("out/s.jsonl") == if is_killed { none } else { so_far }
+    expect run_command("run ratio.pipe --into out", input: `{"n":2}`)
+      == CommandResult { stdout: whole("ratio", 1) + whole("s", 1) }
+    expect text_of("out/s.jsonl") == `{"n":2} `
+  })
+}
+
+test "two runs at once never mix their records" with scenarios {
+  with_tool(() => {
+    scenarios.check_concurrent(
+      "run ratio.pipe --into out",
+      "run ratio.pipe --into out",
+      busy: ["another run"],
+      first_input: "\{\"n\":1}\n\{\"n\":2}\n",
+      second_input: "\{\"n\":4}\n\{\"n\":0}\n\{\"n\":5}\n",
+    )
+  })
+}

@@ -58,12 +58,14 @@ fn OutputFile.outcome(self) -> Outcome {
 pub type Clash =
   | same_but_for_case(first: Text, second: Text)
   | replaces_input(input: Text, file: Text)
+  | other_run(folder: Text)
 
 pub fn Clash.message(self) -> Text {
   match self {
     :same_but_for_case(first, second) =>
       "the outputs {first} and {second} differ only in case, so on some disks they'd be one file"
     :replaces_input(input, file) => "{input} is an input, and this run would replace it as {file}"
+    :other_run(folder) => "another run is still writing into {folder}"
   }
 }
 
@@ -97,7 +99,13 @@ fn check_replaceable(folder: io.Folder, path: Path, name: Str, inputs: [cli.File
   }
 }
 
-pub unique type OutputFiles { folder: io.Folder, files: List<OutputFile>, pending_bytes: Size = 0 }
+// The lock is on the folder itself, so it leaves no file behind, and a kill releases it.
+pub unique type OutputFiles {
+  folder: io.Folder,
+  lock: io.Lock,
+  files: List<OutputFile>,
+  pending_bytes: Size = 0,
+}
 
 // Starts an empty partial file for each output, unless there's a reason to refuse any of them.
 // `inputs` are the files that the run reads.
@@ -105,13 +113,14 @@ pub fn OutputFiles.create(path: Path, outputs: [Output], inputs: [cli.File]) -> 
   check_names_differ(outputs)
   files = outputs.map(output => OutputFile { output: output.name })
   folder = io.Folder.open_or_create(path)
+  lock = folder.lock(0s) catch io.Error { reason: :busy, .. } { fail Clash.other_run(folder.name) }
   for file in files {
     check_replaceable(folder, path, file.whole_name(), inputs)
     check_replaceable(folder, path, file.partial_name(), inputs)
   }
 
   for file in files { file.create(folder) }
-  OutputFiles { folder, files }
+  OutputFiles { folder, lock, files }
 }
 
 pub OutputFiles is Sink {
