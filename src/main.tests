@@ -526,3 +526,22 @@ test "two runs at once never mix their records" with scenarios {
     )
   })
 }
+
+test "a file keeps the permissions of the one that it replaces" with scenarios {
+  mode = each(0o600, 0o664, 0o444)
+  with_tool(() => {
+    for name in ["ratio", "s"] { scenarios.write_file("out/{name}.jsonl", "old\n") }
+    scenarios.main_host().run_function(() => {
+      file_details.chmod("out/ratio.jsonl", mode)
+      file_details.chmod("out/s.jsonl", mode)
+    })
+
+    expect run_command("run ratio.pipe --into out", input: `{"n":0}`).stdout
+      == partial("ratio", 0) + whole("s", 1)
+    expect text_of("out/s.jsonl") == `{"n":0} `
+    scenarios.main_host().run_function(() => {
+      expect file_details.metadata("out/s.jsonl", follow: false)?.mode == mode
+      expect file_details.metadata("out/ratio.jsonl.partial", follow: false)?.mode == mode
+    })
+  })
+}

@@ -1,6 +1,7 @@
 // Writes each output to its own file in a folder. A file is partial until the run has ended, and
 // only a complete one then takes the place of the old.
 import cli
+import file_details
 import io
 import json { Json }
 import ./meaning { Flow }
@@ -12,12 +13,16 @@ import ./value { Record }
 // All the outputs share this, so that many of them take no more memory than one.
 const max_pending_bytes = 1 << 20
 
-// `pending` is the lines that come after the `written_bytes` in the partial file.
+const owner_read_write = 0o600
+
+// `pending` is the lines that come after the `written_bytes` in the partial file. `final_mode` is
+// for permissions that it can't have until it's written, such as those of a read-only file.
 type OutputFile {
   output: Text,
   ending: Ending = Ending { count: 0, fault: none },
   written_bytes: Size = 0,
   pending: Text = "",
+  final_mode: Int? = none,
   given: ProofOnly<List<Record>> = proof_only([]),
 }
 
@@ -26,9 +31,18 @@ fn OutputFile.partial_name(self) -> Text { "{@output}.jsonl.partial" }
 fn OutputFile.is_complete(self) -> Bool { @ending.fault is none }
 
 // An old partial file is removed and not emptied, since it may be a link to some other file.
-fn OutputFile.create(self, folder: io.Folder) {
+fn OutputFile.create(edit self, folder: io.Folder) {
   folder.remove(@partial_name(), durable: false)
-  folder.create_new(@partial_name(), replacing: none).close()
+  whole_name = @whole_name()
+  replacing: Str? = if folder.stat(whole_name)?.kind == :file { whole_name } else { none }
+  file = folder.create_new(@partial_name(), replacing)
+  mode = file_details.metadata_of(file).mode
+  if (mode & owner_read_write) != owner_read_write {
+    @final_mode = mode
+    file_details.set_metadata(file, mode: mode | owner_read_write)
+  }
+
+  file.close()
 }
 
 // Opens the partial file, and adds the pending lines. Files aren't kept open, since there may be
@@ -40,6 +54,12 @@ fn OutputFile.write_pending(edit self, folder: io.Folder) -> io.File {
   file.write_at(@written_bytes, lines)
   @written_bytes += lines.size
   file
+}
+
+fn OutputFile.save(edit self, folder: io.Folder) {
+  file = @write_pending(folder)
+  if @final_mode is some(mode) { file_details.set_metadata(file, mode: mode) }
+  file.sync()
 }
 
 // What became of an output, as a line of the summary.
@@ -111,7 +131,7 @@ pub unique type OutputFiles {
 // `inputs` are the files that the run reads.
 pub fn OutputFiles.create(path: Path, outputs: [Output], inputs: [cli.File]) -> OutputFiles {
   check_names_differ(outputs)
-  files = outputs.map(output => OutputFile { output: output.name })
+  var files = outputs.map(output => OutputFile { output: output.name })
   folder = io.Folder.open_or_create(path)
   lock = folder.lock(0s) catch io.Error { reason: :busy, .. } { fail Clash.other_run(folder.name) }
   for file in files {
@@ -119,7 +139,7 @@ pub fn OutputFiles.create(path: Path, outputs: [Output], inputs: [cli.File]) -> 
     check_replaceable(folder, path, file.partial_name(), inputs)
   }
 
-  for file in files { file.create(folder) }
+  for edit file in files { file.create(folder) }
   OutputFiles { folder, lock, files }
 }
 
@@ -155,7 +175,7 @@ pub fn OutputFiles.endings(self) -> List<Ending> { @files.map(file => file.endin
 // Gives each complete output its name, once every output has ended. All the files are on the disk
 // first, so that a failed write replaces none of the old ones.
 pub fn OutputFiles.finish(take self) -> List<Outcome> {
-  for edit file in @files { file.write_pending(@folder).sync() }
+  for edit file in @files { file.save(@folder) }
   for file in @files {
     if file.is_complete() {
       @folder.rename(file.partial_name(), file.whole_name(), durable: false)
