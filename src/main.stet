@@ -170,6 +170,9 @@ fn RecordReader.next(edit self) -> Record? {
   record
 }
 
+// Whether a whole line that isn't blank has already arrived, so that `next` won't have to read.
+fn RecordReader.has_line_ready(self) -> Bool { @reader.buffered().trim_start().has('\n') }
+
 fn RecordReader.read_record(edit self) -> Record? {
   while @reader.read_line() is some(line) {
     @line_number += 1
@@ -284,6 +287,7 @@ fn run_while_reading<S: Sink>(pipeline: Pipeline, edit source: RecordReader, edi
     invariant every id: StreamId { fused.count_for(id) == machine.run_step(id).calls.size }
 
     fused.feed(record, edit sink)
+    if not source.has_line_ready() { sink.catch_up() }
   }
 
   fused.finish(source.fault, edit sink)

@@ -545,3 +545,35 @@ test "a file keeps the permissions of the one that it replaces" with scenarios {
     })
   })
 }
+
+test "a failed write ends the run before it waits for more input" with scenarios {
+  ending = each("\n", "\n \r\n", "\n\{")
+  with_tool(() => {
+    scenarios.write_file("p.pipe", "source s output a = s | limit 2 output b = s | filter false")
+    endless = scenarios.start_command("run p.pipe --into out")
+    endless.type_text("\{}\n")
+    scenarios.wait(1s)
+    expect text_of("out/a.jsonl.partial") == "\{} "
+
+    scenarios.main_host().edit_disk(disk => disk.max_file_size = 3)
+    endless.type_text("\{}{ending}")
+    expect endless.wait_for_exit(1s) == 2 and endless.stdout() == ""
+    expect endless.stderr() == "fuse: out/a.jsonl.partial: it's too large\n"
+    expect names_in("out") == ["a.jsonl.partial", "b.jsonl.partial"]
+  })
+}
+
+test "a partial file that was removed or emptied meanwhile never gets its name" with scenarios {
+  is_removed = each(false, true)
+  with_tool(() => {
+    slow = scenarios.start_command("run ratio.pipe --into out")
+    slow.type_text("\{\"n\":1}\n")
+    scenarios.wait(1s)
+    path = "out/s.jsonl.partial"
+    if is_removed { scenarios.remove_file(path) } else { scenarios.write_file(path, "") }
+    slow.close_input()
+    expect slow.wait_for_exit(1s) == 2 and slow.stdout() == ""
+    expect slow.stderr().starts_with("fuse: {path}: ")
+    expect text_of("out/s.jsonl") is none and text_of("out/ratio.jsonl") is none
+  })
+}

@@ -156,18 +156,18 @@ pub OutputFiles is Sink {
     file.given = proof_only(file.given + [record])
     file.ending.count += 1
     @pending_bytes += json.size + 1
-    if @pending_bytes >= max_pending_bytes { @flush() }
+    if @pending_bytes >= max_pending_bytes { @catch_up() }
+  }
+
+  fn catch_up(edit self) fails io.Error {
+    for edit file in @files {
+      if not file.pending.is_empty() { file.write_pending(@folder).close() }
+    }
+
+    @pending_bytes = 0
   }
 
   fn end(edit self, output: Size, fault: Fault?) { @files[output].ending.fault = fault }
-}
-
-fn OutputFiles.flush(edit self) {
-  for edit file in @files {
-    if not file.pending.is_empty() { file.write_pending(@folder).close() }
-  }
-
-  @pending_bytes = 0
 }
 
 pub fn OutputFiles.endings(self) -> List<Ending> { @files.map(file => file.ending) }

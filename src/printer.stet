@@ -31,6 +31,9 @@ pub Printer is Sink {
     if @ending.count % records_per_flush == 0 { flush() }
   }
 
+  // The read itself sends what has been printed.
+  fn catch_up(edit self) fails io.Error {}
+
   fn end(edit self, _output: Size, fault: Fault?) { @ending.fault = fault }
 }
 

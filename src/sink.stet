@@ -28,6 +28,10 @@ pub trait Sink {
       })
     }
 
+  // The run may be about to wait for input, so nothing that's due to be written should stay behind.
+  catch_up(edit self) fails Self.Failure
+    claim @emitted() == (old self).emitted()
+
   // The output has had all of its records. `fault` is what cut it short, if anything did.
   end(edit self, output: Size, fault: Fault?)
     proved require output < @emitted().flows.size
@@ -48,6 +52,8 @@ pub Lists is Sink {
   fn emit(edit self, output: Size, record: Record) fails nothing {
     @streams[output].records.push(record)
   }
+
+  fn catch_up(edit self) fails nothing {}
 
   fn end(edit self, output: Size, fault: Fault?) { @streams[output].fault = fault }
 }
