@@ -1,10 +1,12 @@
 #!/usr/bin/env python3
 """Checks `run` and `compare` of the built program, $PROGRAM, against model.py on random pipelines.
 The plain and fused versions share each step's code, so only this can tell that both are wrong."""
+import json
 import os
 import re
 import subprocess
 import sys
+from pathlib import Path
 
 from mixed_cases import mixed_case
 from model import BAD_LINE, to_json
@@ -43,6 +45,25 @@ def check_run(case, done, outputs):
     check_failures(case, done, outputs)
 
 
+def files_in_folder():
+    return {path.name: path.read_bytes().decode() for path in Path("tables").glob("*")}
+
+
+def check_into(case):
+    """The folder still has the files of earlier cases, whose outputs have the same few names."""
+    files, summary = files_in_folder(), ""
+    for name, (records, failed_on) in case.outputs.items():
+        file = f"{name}.jsonl" if failed_on is None else f"{name}.jsonl.partial"
+        files.pop(f"{name}.jsonl.partial", None)
+        files[file] = "".join(to_json(record) + "\n" for record in records)
+        line = {"output": name, "file": file, "records": len(records), "complete": failed_on is None}
+        summary += json.dumps(line, separators=(",", ":")) + "\n"
+    done = fuse(case, "run", "--into", "tables")
+    assert done.stdout == summary, f"\n{done.stdout}\nin place of\n{summary}"
+    assert files_in_folder() == files, f"\n{files_in_folder()}\nin place of\n{files}"
+    check_failures(case, done, case.outputs)
+
+
 def check_compare(case, done):
     if not case.bad_line:
         return check_failures(case, done, case.outputs)
@@ -55,6 +76,7 @@ def check(case):
         file.write(case.pipeline)
     check_run(case, fuse(case, "run"), case.outputs)
     check_compare(case, fuse(case, "compare"))
+    check_into(case)
     for name, stream in case.outputs.items():
         check_run(case, fuse(case, "run", "--output", name), {name: stream})
 

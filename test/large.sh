@@ -61,3 +61,9 @@ done
 { echo 'source s'; seq 2000 | sed 's/.*/output a& = s | filter n > 1 | limit &/'; } > large.pipe
 try_all few
 test "$(grep -c '"n"' out)" = 3999
+
+# There may be more outputs than a process can have open files.
+(ulimit -n 64; "$PROGRAM" run large.pipe many --into tables > summary)
+test "$(grep -c '"complete":true' summary)" = 2000
+test "$(cat tables/*.jsonl | wc -l)" -eq 2001000
+sed -n 2,2001p many | diff - tables/a2000.jsonl

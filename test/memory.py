@@ -1,7 +1,7 @@
 #!/usr/bin/env python3
 """Measures the memory that `run` takes in the built program, $PROGRAM, to check that it holds
-records only in sorts and groups, if it has one output. The counts that `compare` prints are the
-steps' own. It also checks that records share a large value, however many of them hold it."""
+records only in sorts and groups, if it has one output or `--into`. The counts that `compare` prints
+are the steps' own. It also checks that records share a large value, however many hold it."""
 import json
 import os
 import subprocess
@@ -105,6 +105,22 @@ for title, (line_count, chain) in PRINTED.items():
     extra = peak_mb(line_count, statements, "-o", "all") - peak_mb(1, statements, "-o", "first")
     print(f"{extra:6.1f} MB more for printing all that comes from {title}")
     assert extra < MARGIN_MB, f"the records from {title} are held"
+
+# With --into, the lines that are printed are the summary's.
+for title, (_, chain) in PRINTED.items():
+    statements = f"output all = {chain} output first = all | limit 1 output again = all"
+    extra = peak_mb(3, statements, "--into", "tables") - peak_mb(1, statements, "-o", "first")
+    print(f"{extra:6.1f} MB more for writing all that comes from {title} into files")
+    assert extra < MARGIN_MB, f"the records from {title} are held"
+
+# Many outputs get their records together, or take turns as each one's buffer is released.
+for chain in ["s | limit 1000", "s | limit 1 | sort by id + {} | flatten {} as x | flatten {} as y"]:
+    chains = [chain.format(at, HUNDRED, HUNDRED[:10]) for at in range(500)]
+    statements = " ".join(f"output a{at} = {chain}" for at, chain in enumerate(chains))
+    extra = peak_mb(500, statements, "--into", "tables")
+    extra -= peak_mb(500, statements.replace("= s |", "= s | limit 0 |"), "--into", "tables")
+    print(f"{extra:6.1f} MB more for writing 500 outputs of {chain}")
+    assert extra < MARGIN_MB, "each output holds its own records"
 
 # A group's records aren't part of its buffer, so their size makes no difference.
 extra = peak_mb(RECORDS, f"output a = s | group by id {{{LONG_NAME}: count()}}")
