@@ -55,8 +55,9 @@
     Standard input isn't a named file, and may come from one that the run replaces.
   - Two runs clash if they have the same FOLDER, even with no output in common. There's no lock
     file. On a network disk, a run on another machine may go unnoticed.
-  - A pipe that's silent at the start counts as readable, and the run takes FOLDER while it waits.
-    If its first read fails later, that ends the source as a bad line does.
+  - A run that reads a pipe takes FOLDER at once, even while the pipe is silent. Any other input has
+    to give its first byte or end before that, and a read that fails later ends the source as a bad
+    line does.
   - If FOLDER can't be made, any empty folders that were just made above it stay.
 - The spec gives no limits. These are there so that no input overflows the stack, and no number
   fills the memory:

@@ -3,7 +3,6 @@ import cli
 import io
 import json
 import scan
-import tasks
 import ./compare { Comparison }
 import ./evaluate
 import ./explain
@@ -122,25 +121,17 @@ fn RecordReader.new(file: cli.File?) -> RecordReader {
   }
 }
 
-// A stream that can't be read fails at once, so this only has to be long enough to try a read.
-const first_read_wait = 100ms
-
-// Fails if the input can't be read at all. A stream that's still silent counts as readable, so that
-// a run needn't wait for its first record before it takes its folder.
-fn RecordReader.check_readable(edit self, file: cli.File?) {
-  is_folder = file is some(named) and io.stat(named.path())?.kind == :folder
-  if is_folder or @reader.size() is not none {
-    _ = @reader.fill(1)
-  } else {
-    _ = tasks.limit_waits(first_read_wait, () => @reader.fill(1)) catch io.Error {
-      reason: :busy | :canceled,
-      ..,
-    } {
-      0
-    }
-  }
-
+// Waits for the start of the input, and fails if it can't be read at all.
+fn RecordReader.check_readable(edit self) {
+  _ = @reader.fill(1)
   @is_readable = true
+}
+
+// Standard input is described by its name in /dev, where the system allows that.
+fn is_pipe(file: cli.File?) -> Bool {
+  path: Path = file?.path() else "/dev/stdin"
+  found = io.stat(path) catch io.Error { reason: :denied, .. } { none }
+  found?.kind == :pipe
 }
 
 // Returns none once the source ends, which a bad line or a failed read makes it do early. It only
@@ -249,7 +240,10 @@ fn run_into(
   folder: cli.File,
 ) -> u8 {
   var source = RecordReader(records)
-  if Machine(pipeline).wants_more() { source.check_readable(records) }
+
+  // Input that can't be read is refused before any file changes. A pipe can always be read, but may
+  // be silent for hours, and the run has to keep others out of its folder meanwhile.
+  if Machine(pipeline).wants_more() and not is_pipe(records) { source.check_readable() }
 
   var inputs: List<cli.File> = [pipeline_file]
   if records is some(file) { inputs.push(file) }
@@ -287,7 +281,7 @@ fn run_while_reading<S: Sink>(pipeline: Pipeline, edit source: RecordReader, edi
     invariant every id: StreamId { fused.count_for(id) == machine.run_step(id).calls.size }
 
     fused.feed(record, edit sink)
-    if not source.has_line_ready() { sink.catch_up() }
+    if sink.is_behind() and not source.has_line_ready() { sink.catch_up() }
   }
 
   fused.finish(source.fault, edit sink)

@@ -499,6 +499,12 @@ test "a run keeps others out of its folder until it ends or is killed" with scen
   is_killed = each(false, true)
   so_far = each("", "\{\"n\":1}\n")
   with_tool(() => {
+    // A real machine has this name for standard input, and a simulated one doesn't.
+    scenarios.main_host().run_function(() => {
+      io.make_folders("/dev")
+      file_details.make_pipe("/dev/stdin", 0o600)
+    })
+
     slow = scenarios.start_command("run ratio.pipe --into out")
     slow.type_text(so_far)
     scenarios.wait(1s)

@@ -159,6 +159,8 @@ pub OutputFiles is Sink {
     if @pending_bytes >= max_pending_bytes { @catch_up() }
   }
 
+  fn is_behind(self) -> Bool { @pending_bytes > 0 }
+
   fn catch_up(edit self) fails io.Error {
     for edit file in @files {
       if not file.pending.is_empty() { file.write_pending(@folder).close() }

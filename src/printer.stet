@@ -32,6 +32,7 @@ pub Printer is Sink {
   }
 
   // The read itself sends what has been printed.
+  fn is_behind(self) -> Bool { false }
   fn catch_up(edit self) fails io.Error {}
 
   fn end(edit self, _output: Size, fault: Fault?) { @ending.fault = fault }

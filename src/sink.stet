@@ -28,7 +28,9 @@ pub trait Sink {
       })
     }
 
-  // The run may be about to wait for input, so nothing that's due to be written should stay behind.
+  // Whether it has records to write before the run waits for input, which `catch_up` does.
+  is_behind(self) -> Bool
+
   catch_up(edit self) fails Self.Failure
     claim @emitted() == (old self).emitted()
 
@@ -53,6 +55,7 @@ pub Lists is Sink {
     @streams[output].records.push(record)
   }
 
+  fn is_behind(self) -> Bool { false }
   fn catch_up(edit self) fails nothing {}
 
   fn end(edit self, output: Size, fault: Fault?) { @streams[output].fault = fault }

@@ -8,7 +8,9 @@ expect_error() {
   shift
   status=0
   timeout 60 "$@" > out 2> errors || status=$?
-  echo "$reason" | diff - errors
+  # A test build's runtime also logs a failed write, which a release's doesn't.
+  grep -v -x -F 'Disk.write_at failed: too_large (said once an hour)' errors > own_errors
+  echo "$reason" | diff - own_errors
   test "$status" = 2
   test ! -s out
 }
@@ -52,7 +54,15 @@ kill -9 $waiting
 wait $waiting || true
 diff -x '*.partial' before made/tables
 
-# The next run goes ahead, and its standard input may be a file that it replaces.
+# So does one whose standard input is a pipe that has had nothing yet.
+"$PROGRAM" run few.pipe --into silent < records.fifo > /dev/null 3>&- &
+timeout 60 sh -c 'until test -e silent/b.jsonl.partial; do sleep 0.1; done'
+expect_error 'fuse: another run is still writing into silent' \
+  "$PROGRAM" run few.pipe --into silent < /dev/null
+exec 3>&-
+wait $!
+
+# A run goes ahead after the one that was killed, and may replace its standard input's file.
 "$PROGRAM" run few.pipe --into made/tables < made/tables/b.jsonl.partial > out
 echo '{"n":1}' | diff - made/tables/b.jsonl
 test "$(ls -A made/tables | paste -s -d ' ' -)" = 'a.jsonl b.jsonl'
