@@ -58,14 +58,16 @@ fn main() -> u8 {
 
 fn message_for(error: io.Error) -> Text { "fuse: {error.unquoted()}" }
 
-fn execute(command: Command) -> u8 {
-  // `run` gets the pipeline that was read, and it's cut down only for the output that was asked
-  // for.
-  claim before run(given, _) {
-    command is :run(_, _, options) and any read_pipeline(_) returned written {
-      if options.output is some(name) { written.with_only(name) == given } else { written == given }
-    }
+// A run gets the pipeline that was read, and it's cut down only for the output that was asked for.
+spec fn was_asked_for(given: Pipeline, command: Command) -> Bool {
+  command is :run(_, _, options) and any read_pipeline(_) returned written {
+    if options.output is some(name) { written.with_only(name) == given } else { written == given }
   }
+}
+
+fn execute(command: Command) -> u8 {
+  claim before run(given, _) { was_asked_for(given, command) }
+  claim before run_into(given, _, _, _) { was_asked_for(given, command) }
 
   match command {
     :compile(file) => compile(read_pipeline(file))
@@ -239,6 +241,27 @@ fn run_into(
   records: cli.File?,
   folder: cli.File,
 ) -> u8 {
+  // The files that get their names are those of one proved run, and so is the exit code.
+  claim run_while_reading.calls.size <= 1
+  claim before OutputFiles.finish(finished) {
+    any run_while_reading<OutputFiles>(given, _, written) returned _ {
+      given == pipeline and written.emitted() == finished.emitted()
+    }
+  }
+
+  claim if succeeds {
+    OutputFiles.finish returned _ and any run_while_reading<OutputFiles>(_, _, written) returned _ {
+      is_exit_code(result, written.endings())
+    }
+  }
+
+  // There's no summary until the files have their names.
+  claim before io.with_stdout(_) { OutputFiles.finish returned _ }
+  claim never uses Stdout except [io.with_stdout]
+
+  claim never uses RecordReader.next except [run_while_reading]
+  claim never uses io.Folder.rename except [OutputFiles.finish]
+
   var source = RecordReader(records)
 
   // Input that can't be read is refused before any file changes. A pipe can always be read, but may

@@ -25,6 +25,7 @@ type OutputFile {
   final_mode: Int? = none,
   given: ProofOnly<List<Record>> = proof_only([]),
 }
+  claim @ending.count == @given.size
 
 fn OutputFile.whole_name(self) -> Text { "{@output}.jsonl" }
 fn OutputFile.partial_name(self) -> Text { "{@output}.jsonl.partial" }
@@ -32,6 +33,9 @@ fn OutputFile.is_complete(self) -> Bool { @ending.fault is none }
 
 // An old partial file is removed and not emptied, since it may be a link to some other file.
 fn OutputFile.create(edit self, folder: io.Folder) {
+  claim before io.Folder.remove(_, name, _) { name == (old self).partial_name() }
+  claim before io.Folder.create_new(_, name, _, _, _) { name == (old self).partial_name() }
+
   folder.remove(@partial_name(), durable: false)
   whole_name = @whole_name()
   replacing: Str? = if folder.stat(whole_name)?.kind == :file { whole_name } else { none }
@@ -48,6 +52,19 @@ fn OutputFile.create(edit self, folder: io.Folder) {
 // Opens the partial file, and adds the pending lines. Files aren't kept open, since there may be
 // more outputs than a process can have open files.
 fn OutputFile.write_pending(edit self, folder: io.Folder) -> io.File {
+  // It writes the pending lines once, right after those that it wrote before, and to no other file.
+  claim before io.Folder.open_to_write(_, name, _, _, _) { name == (old self).partial_name() }
+  claim before io.File.write_at(_, at, lines) {
+    at == old @written_bytes and lines == (old @pending).bytes
+  }
+
+  claim if succeeds {
+    io.File.write_at.calls.size == 1
+      and io.File.write_at returned _
+      and @pending.is_empty()
+      and @written_bytes == old @written_bytes + (old @pending).size
+  }
+
   file = folder.open_to_write(@partial_name(), create: false)
   if file.size() != @written_bytes { fail file.error(:changed) }
   lines = replace(edit @pending, "")
@@ -57,6 +74,9 @@ fn OutputFile.write_pending(edit self, folder: io.Folder) -> io.File {
 }
 
 fn OutputFile.save(edit self, folder: io.Folder) {
+  claim before io.File.sync(_) { OutputFile.write_pending returned _ }
+  claim if succeeds { io.File.sync returned _ }
+
   file = @write_pending(folder)
   if @final_mode is some(mode) { file_details.set_metadata(file, mode: mode) }
   file.sync()
@@ -130,6 +150,15 @@ pub unique type OutputFiles {
 // Starts an empty partial file for each output, unless there's a reason to refuse any of them.
 // `inputs` are the files that the run reads.
 pub fn OutputFiles.create(path: Path, outputs: [Output], inputs: [cli.File]) -> OutputFiles {
+  claim if succeeds {
+    result.emitted().flows.size == outputs.size and result.emitted().is_nothing()
+  }
+
+  // No file changes until the folder is this run's alone, and nothing is refused after that.
+  claim before OutputFile.create(_, _) { io.Folder.lock returned _ }
+  claim before check_replaceable(_, _, _, _) { not OutputFile.create called }
+  claim if fails Clash { OutputFile.create never called }
+
   check_names_differ(outputs)
   var files = outputs.map(output => OutputFile { output: output.name })
   folder = io.Folder.open_or_create(path)
@@ -177,6 +206,21 @@ pub fn OutputFiles.endings(self) -> List<Ending> { @files.map(file => file.endin
 // Gives each complete output its name, once every output has ended. All the files are on the disk
 // first, so that a failed write replaces none of the old ones.
 pub fn OutputFiles.finish(take self) -> List<Outcome> {
+  // A file is only replaced by its own output, if nothing cut that short and all have been saved.
+  claim before io.Folder.rename(_, from, to, _, _) {
+    OutputFile.save.calls.size == (old @files).size
+      and OutputFile.save never failed
+      and any file in old @files {
+        file.ending.fault is none and from == file.partial_name() and to == file.whole_name()
+      }
+  }
+
+  // No complete output is held back.
+  claim if succeeds {
+    io.Folder.rename never failed
+      and io.Folder.rename.calls.size == (old @files).count(file => file.ending.fault is none)
+  }
+
   for edit file in @files { file.save(@folder) }
   for file in @files {
     if file.is_complete() {
