@@ -9,6 +9,7 @@ group.
     tmp/fuse compile examples/shop.pipe
     tmp/fuse compare examples/shop.pipe examples/orders.jsonl
     tmp/fuse run examples/shop.pipe examples/orders.jsonl --output best_customers
+    tmp/fuse run examples/shop.pipe examples/orders.jsonl --into tmp/tables
 
 - `compile` prints the loop program, and says why each buffer remains and which steps are shared.
 - `compare` runs the plain and fused versions on your records, and says whether each output is the
@@ -20,7 +21,8 @@ records only for a sort or a group. Those that are ready appear before it waits 
 it ends if its reader goes away, so it works on an endless source and with `| head`.
 
 Several outputs each get a `# name` line, and **are held in memory until the run ends**, which takes
-about ten times their size as JSON. `compare` also holds the input, and every plain list.
+about ten times their size as JSON. `--into` writes them to files instead, and doesn't hold them.
+`compare` also holds the input, and every plain list.
 
 Records are JSON Lines, from a file or standard input. The exit code is 1 if a step failed on a
 record, 2 for a mistake in the command, the pipeline or the records, or if reading or writing
@@ -29,6 +31,29 @@ failed, and 3 if the versions differ.
 In `run`, a bad line ends the source there, if it's reached. An output that needed no more records
 is complete. The others keep the records that came before, and are named on standard error, and the
 exit code is 2 even if a step failed too. `compare` refuses any bad line, with no report.
+
+## A file for each output
+
+`run --into FOLDER` reads the source once, and writes each output to `NAME.jsonl` there, with the
+bytes that `--output NAME` would print. It makes FOLDER if that's missing, and leaves other files
+alone. With `--output` too, it writes just that one. It holds records only for a sort or a group,
+apart from a write buffer of about 1 MB that all the outputs share.
+
+Each output starts as `NAME.jsonl.partial`, and at the end each complete one replaces its
+`NAME.jsonl`. One that was cut short stays partial, and its old file stays as it was. So even after
+a kill, `NAME.jsonl` is the old file or the whole new one. Standard error and the exit code are as
+above, and standard output gets a line for each output once the files have their names:
+
+    {"output":"first","file":"first.jsonl","records":2,"complete":true}
+    {"output":"spend","file":"spend.jsonl.partial","records":0,"complete":false}
+
+If a write fails, the run ends with 2, names the file, and prints no summary. These exit with 2 as
+well, and change no file:
+- Anything that `run` refuses without `--into`.
+- FOLDER isn't a folder or can't be made, or a folder stands where one of the files would go.
+- RECORDS or PIPELINE is a file that the run would replace, partial or not, by whatever path.
+- Two outputs to be written have names that differ only in case.
+- Another run is still writing into FOLDER. One that was killed doesn't count.
 
 ## An example
 
@@ -123,6 +148,15 @@ whether it fails, from the code. They say nothing of speed.
   more times than its input has records. The count that's kept for a step is the number of times
   that its code was really called.
 
+**With `--into`, only a complete output is proved to replace its file** (`main.run_into` and
+src/output_files.stet):
+- The code that writes the files is handed each output's right records, in order, by one run of the
+  fused program. If the run gets as far as its summary, the exit code is as above.
+- A partial file is renamed only if its output wasn't cut short, and only after the last write and
+  sync of every file have succeeded. The summary comes after the renames.
+- No partial file is started until the folder is locked, and none in a run that's refused for
+  another run, an input or the case of its names. Noticing those is only tested.
+
 **Each step is proved to follow its rule.** Both versions share the steps' code, so src/rules.stet
 states the rules without it, and `plain.run` claims them:
 - `filter`, `map`, `flatten`, `limit` and `skip` pass on just what the table above says.
@@ -147,9 +181,14 @@ states the rules without it, and `plain.run` claims them:
   pipelines and 600 more, and they have to give the same records, read as many, and run each step
   as often. They don't show what follows a failure, so if there's one, each output's loops are
   printed and run alone, up to it.
-- That with one output, `run` holds records only in sorts and groups. test/memory.py measures its
-  peak memory on 400,000 records, and as it prints from the source, a flatten, a sort and a group.
-  It also checks that the records which hold one large value share it.
+- That with one output or `--into`, `run` holds records only in sorts and groups. test/memory.py
+  measures its peak memory on 400,000 records, as it prints or writes from the source, a flatten, a
+  sort and a group, and with 500 outputs. It also checks that the records which hold one large value
+  share it.
+- That each file of `--into` has its own output's bytes, and what the summary says.
+  test/against_model.py checks those, and that other files are left alone, for all its pipelines.
+  src/main.tests tries the refusals, and a kill, a power cut, a failing disk or a second run at the
+  file operations of a small run. test/into.sh tries endless sources and a kill on a real disk.
 - That ready records appear before `run` waits for input, and that it ends when its reader goes or
   the disk is full. test/streaming.py gives 300 random pipelines their input a line at a time.
 - That a very long text or a very wide record takes seconds, in test/large.sh.
