@@ -206,12 +206,19 @@ pub fn OutputFiles.endings(self) -> List<Ending> { @files.map(file => file.endin
 // Gives each complete output its name, once every output has ended. All the files are on the disk
 // first, so that a failed write replaces none of the old ones.
 pub fn OutputFiles.finish(take self) -> List<Outcome> {
-  // A file is only replaced by its own output, if nothing cut that short and all have been saved.
+  // A file is only replaced by its own output, and only if nothing cut that short.
   claim before io.Folder.rename(_, from, to, _, _) {
+    any file in old @files {
+      file.ending.fault is none and from == file.partial_name() and to == file.whole_name()
+    }
+  }
+
+  // By then every file has been saved, and no save has failed.
+  claim before io.Folder.rename(_, _, _, _, _) {
     OutputFile.save.calls.size == (old @files).size
       and OutputFile.save never failed
-      and any file in old @files {
-        file.ending.fault is none and from == file.partial_name() and to == file.whole_name()
+      and every file in old @files {
+        any OutputFile.save(saved, _) returned _ { saved.output == file.output }
       }
   }
 
