@@ -1,5 +1,10 @@
 # Notes
 
+## Open question
+- Should `--first N --into FOLDER` replace `NAME.jsonl` with just N records? The ticket allows the two
+  options together, but doesn't lift rule 7, and a quick look would then destroy a whole table. So
+  rule 7 is kept: an output that `--first` stops is left in `NAME.jsonl.partial`.
+
 ## Rules that must always hold
 1. Each output of the fused program has exactly the records of the plain one, in the same order.
 2. A limit stops only its own branch. An output has the same records whether it's run alone or with
@@ -12,6 +17,8 @@
 7. With `--into`, `NAME.jsonl` is as it was before the run, or the whole of that output from one
    run, even after a kill or a failed write. It has the bytes that `--output NAME` would print.
 8. A run with `--into` changes only its own outputs' files, and a refused one changes none.
+9. With `--first N`, each output is exactly the start of the real one: the same records, in the same
+   order. No more than N of them are held for printing.
 
 ## Other rules
 - The pipeline language is the one in README.md. A file has one source, since no step joins two.
@@ -43,7 +50,13 @@
   such as a folder, is refused with no output.
 - `run` finds that its reader has gone when it next prints, and then ends as SIGPIPE makes it, with
   141 in a shell. It finds that a write failed, as on a full disk, within 1,000 records.
+- `--first N` acts as a `limit N` at the end of each output, so stopping there is no failure, and
+  `--first 0` reads nothing. N is written as in `limit`: digits with no sign, up to 2^56.
 - With `--into`:
+  - An output that gets to the N of `--first` stays partial, with `"complete":false` and no message,
+    and doesn't change the exit code. That's so even if it happens to have just N records, since the
+    run doesn't look for another. But one whose own steps allow no more than N, by a `limit` or a
+    `group` with no `by`, and no `flatten` after that, is written as it is without `--first`.
   - The files get their names only once all of them are on the disk. So a failed write replaces no
     `NAME.jsonl`, and leaves the partial files. A kill or a failure among the renames can leave some
     outputs new and some old.
