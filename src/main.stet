@@ -25,16 +25,33 @@ type Command =
   | compile(pipeline: cli.File)  // print the loop program, and explain its buffers
   // run the plain and fused versions side by side
   | compare(pipeline: cli.File, records: cli.File?)
-  // print the fused program's records, or write them --into a folder
+  // print the fused program's records or the --first few, or write them --into a folder
   | run(pipeline: cli.File, records: cli.File?, RunOptions)
 
 data RunOptions {
   output: Text?,    // work out only this output
   into: cli.File?,  // write each output to NAME.jsonl in this folder, and print a summary
+  first: Count?,    // give only the first N records of each output
+}
+
+// A number of records, which is written as it is in a `limit`.
+data Count { records: Size }
+
+Count is Shown {
+  fn text(self) -> Text { "{@records}" }
+}
+
+Count is FromText {
+  misfit = "has to be a whole number of records, from 0 to 2^56"
+
+  fn read(text: Str) -> Count? { Count { records: try Size.of(try text.to_u64()) } }
 }
 
 Command is cli.Cli
-RunOptions is cli.Cli { output as "-o --output NAME", into as "--into FOLDER" }
+
+RunOptions is cli.Cli {
+  output as "-o --output NAME", into as "--into FOLDER", first as "--first N"
+}
 
 const step_failed: u8 = 1
 const bad_input: u8 = 2
@@ -58,10 +75,13 @@ fn main() -> u8 {
 
 fn message_for(error: io.Error) -> Text { "fuse: {error.unquoted()}" }
 
-// A run gets the pipeline that was read, and it's cut down only for the output that was asked for.
+// A run gets the pipeline that was read, and it's cut down only as the options ask.
 spec fn was_asked_for(given: Pipeline, command: Command) -> Bool {
   command is :run(_, _, options) and any read_pipeline(_) returned written {
-    if options.output is some(name) { written.with_only(name) == given } else { written == given }
+    chosen: Pipeline? = if options.output is some(name) { written.with_only(name) } else { written }
+    chosen is some(pipeline)
+      and given
+        == if options.first is some(count) { pipeline.with_first(count.records) } else { pipeline }
   }
 }
 
@@ -74,7 +94,8 @@ fn execute(command: Command) -> u8 {
     :compare(file, records) => compare_versions(read_pipeline(file), records)
     :run(file, records, options) => {
       written = read_pipeline(file)
-      pipeline = if options.output is some(name) { only_output(written, name) } else { written }
+      chosen = if options.output is some(name) { only_output(written, name) } else { written }
+      pipeline = if options.first is some(n) { chosen.with_first(n.records) } else { chosen }
       match options.into {
         some(folder) => run_into(pipeline, file, records, folder)
         none => run(pipeline, records)
@@ -243,10 +264,11 @@ fn run_into(
 ) -> u8 {
   // The files that get their names are those of one proved run, and so is the exit code.
   claim run_while_reading.calls.size <= 1
-  claim before OutputFiles.finish(finished) {
-    any run_while_reading<OutputFiles>(given, _, written) returned _ {
-      given == pipeline and written.emitted() == finished.emitted()
-    }
+  claim before OutputFiles.finish(finished, outputs) {
+    outputs == pipeline.outputs
+      and any run_while_reading<OutputFiles>(given, _, written) returned _ {
+        given == pipeline and written.emitted() == finished.emitted()
+      }
   }
 
   claim if succeeds {
@@ -273,7 +295,7 @@ fn run_into(
   var files = OutputFiles.create(folder.path(), pipeline.outputs, inputs)
   _ = run_while_reading(pipeline, edit source, edit files)
   endings = files.endings()
-  outcomes = files.finish()
+  outcomes = files.finish(pipeline.outputs)
   io.with_stdout(add => for outcome in outcomes { add("{json.encode(outcome)}\n") })
   report_faults(pipeline.outputs, endings)
 }

@@ -583,3 +583,134 @@ test "a partial file that was removed or emptied meanwhile never gets its name" 
     expect text_of("out/s.jsonl") is none and text_of("out/ratio.jsonl") is none
   })
 }
+
+const five_orders: List<Text> = [
+  `{"id":1,"customer":"ann","status":"paid","total":10}`,
+  `{"id":2,"customer":"bo","status":"paid","total":25}`,
+  `{"id":3,"customer":"cy","status":"refunded","total":7}`,
+  `{"id":4,"customer":"ann","status":"paid","total":30.5}`,
+  `{"id":5,"customer":"bo","status":"paid","total":1}`,
+]
+
+const by_status = """
+  output paid = s | filter status == "paid" | map \{id}
+  output refunded = s | filter status == "refunded" | map \{id}
+  """
+
+const takings = """
+  paid = s | filter status == "paid"
+  output revenue = paid | running \{so_far: sum(total)} | map \{id, so_far}
+  output best = paid | group by customer \{spent: sum(total)} | sort by spent desc
+  """
+
+test "--first gives the start of each output, or all of a shorter one" with scenarios {
+  with_tool(() => {
+    scenarios.write_file("in.jsonl", five_orders.join("\n"))
+    expect run_on("run p.pipe in.jsonl --first 2", by_status, "")
+      == CommandResult { stdout: "# paid\n\{\"id\":1}\n\{\"id\":2}\n# refunded\n\{\"id\":3}\n" }
+  })
+}
+
+test "--first still gives a group or a sort all of its records" with scenarios {
+  with_tool(() => {
+    expect run_on("run p.pipe --first 1", takings, five_orders.join(" ")) == CommandResult {
+      stdout: """
+        # revenue
+        \{"id":1,"so_far":10}
+        # best
+        \{"customer":"ann","spent":40.5}
+
+        """,
+    }
+  })
+}
+
+test "--first ignores a failure or a bad line after an output's last record" with scenarios {
+  parts = `output all = s  output parts = s | flatten xs as x | skip 1 | map {x}`
+  lists = `{"xs":[1,2]} {"xs":[]} {"xs":[3,4,5]} oops`
+  ratios =
+    `output one = s | limit 1  output ratio = s | map {q: 6 / n}  output large = s | filter n > 2`
+  with_tool(() => {
+    expect run_on("run p.pipe --first 3 --output parts", parts, lists)
+      == CommandResult { stdout: "\{\"x\":2}\n\{\"x\":3}\n\{\"x\":4}\n" }
+    expect run_on("run p.pipe --first 2", ratios, `{"n":3} {"n":2} {"n":0} {"n":4} {"n":`)
+      == CommandResult {
+        stdout: "# one\n\{\"n\":3}\n# ratio\n\{\"q\":2}\n\{\"q\":3}\n# large\n\{\"n\":3}\n\{\"n\":4}\n",
+      }
+
+    expect run_on("run p.pipe --first 0", takings, "oops")
+      == CommandResult { stdout: "# revenue\n# best\n" }
+  })
+}
+
+test "--first reports a failure or a bad line that comes sooner" with scenarios {
+  pipeline = `output ids = s | map {n}  output ratio = s | map {q: 6 / n}`
+  with_tool(() => {
+    expect run_on("run p.pipe --first 3", pipeline, `{"n":3} {"n":2} {"n":0} {"n":4}`)
+      == CommandResult {
+        exit_code: 1,
+        stdout: "# ids\n\{\"n\":3}\n\{\"n\":2}\n\{\"n\":0}\n# ratio\n\{\"q\":2}\n\{\"q\":3}\n",
+        stderr: "fuse: ratio stopped after 2 records: 6 / n divides by zero\n  in the record \{\"n\":0}\n",
+      }
+
+    done = run_on("run p.pipe --first 3", pipeline, `{"n":3} {"n":2} oops`)
+    expect done.exit_code == 2 and done == run_on("run p.pipe", pipeline, `{"n":3} {"n":2} oops`)
+  })
+}
+
+test "--first takes just the counts that limit does" with scenarios {
+  (good, bad) = (
+    ["0", "007", "72057594037927936"],
+    [
+      "2.5", "-1", "-0", "+1", "1e3", "1_0", "0x1", "x", "", "72057594037927937",
+      "99999999999999999999",
+    ],
+  )
+  with_tool(() => {
+    for count in good {
+      done = run_on("run p.pipe --first {count}", "output s", `{} {}`)
+      expect done.exit_code == 0
+      expect done == run_on("run p.pipe", "output a = s | limit {count}", `{} {}`)
+    }
+
+    for count in bad {
+      expect run_on("run p.pipe", "output a = s | limit {count}", "").exit_code == 2
+      expect_refusal(
+        "run ratio.pipe --into out --first={count}",
+        "fuse: --first has to be a whole number of records, from 0 to 2^56 (see --help)",
+      )
+    }
+  })
+}
+
+test "only run takes --first" with scenarios {
+  command = each("compile", "compare")
+  with_tool(
+    () => expect_refusal(
+      "{command} ratio.pipe --first 1",
+      "fuse: unknown option --first (see --help)",
+    )
+  )
+}
+
+test "--first with --into replaces only the files of outputs that it left whole" with scenarios {
+  lines = five_orders.join(" ")
+  with_tool(() => {
+    expect run_on("run p.pipe --first 10 --into out", by_status, lines)
+      == CommandResult { stdout: whole("paid", 4) + whole("refunded", 1) }
+    scenarios.write_file("out/refunded.jsonl", "old\n")
+
+    expect run_on("run p.pipe --first 2 --into out", by_status, lines)
+      == CommandResult { stdout: partial("paid", 2) + whole("refunded", 1) }
+    expect text_of("out/paid.jsonl.partial") == `{"id":1} {"id":2} `
+    expect text_of("out/refunded.jsonl") == `{"id":3} `
+
+    // The run doesn't read on to see whether the fourth record was the last.
+    expect run_on("run p.pipe --first 4 --into out -o paid", by_status, "{lines} oops")
+      == CommandResult { stdout: partial("paid", 4) }
+    expect run_on("run p.pipe --first 0 --into out", by_status, lines)
+      == CommandResult { stdout: partial("paid", 0) + partial("refunded", 0) }
+    expect text_of("out/paid.jsonl") == `{"id":1} {"id":2} {"id":4} {"id":5} `
+    expect text_of("out/refunded.jsonl") == `{"id":3} `
+  })
+}

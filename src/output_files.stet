@@ -29,7 +29,11 @@ type OutputFile {
 
 fn OutputFile.whole_name(self) -> Text { "{@output}.jsonl" }
 fn OutputFile.partial_name(self) -> Text { "{@output}.jsonl.partial" }
-fn OutputFile.is_complete(self) -> Bool { @ending.fault is none }
+
+// An output that `--first` stopped may have had more records to come.
+fn OutputFile.is_complete(self, output: Output) -> Bool {
+  @ending.fault is none and output.stops_at != @ending.count
+}
 
 // An old partial file is removed and not emptied, since it may be a link to some other file.
 fn OutputFile.create(edit self, folder: io.Folder) {
@@ -85,12 +89,12 @@ fn OutputFile.save(edit self, folder: io.Folder) {
 // What became of an output, as a line of the summary.
 pub data Outcome is Json { output: Text, file: Text, records: Size, complete: Bool }
 
-fn OutputFile.outcome(self) -> Outcome {
+fn OutputFile.outcome(self, output: Output) -> Outcome {
   Outcome {
     output: @output,
-    file: if @is_complete() { @whole_name() } else { @partial_name() },
+    file: if @is_complete(output) { @whole_name() } else { @partial_name() },
     records: @ending.count,
-    complete: @is_complete(),
+    complete: @is_complete(output),
   }
 }
 
@@ -203,13 +207,20 @@ pub OutputFiles is Sink {
 
 pub fn OutputFiles.endings(self) -> List<Ending> { @files.map(file => file.ending) }
 
+pub spec fn is_whole(output: Output, ending: Ending) -> Bool {
+  ending.fault is none and if output.stops_at is some(count) { ending.count != count } else { true }
+}
+
 // Gives each complete output its name, once every output has ended. All the files are on the disk
-// first, so that a failed write replaces none of the old ones.
-pub fn OutputFiles.finish(take self) -> List<Outcome> {
-  // A file is only replaced by its own output, and only if nothing cut that short.
+// first, so that a failed write replaces none of the old ones. `outputs` are those given to
+// `create`.
+pub fn OutputFiles.finish(take self, outputs: [Output]) -> List<Outcome> {
+  require outputs.size == @files.size
+
+  // A file is only replaced by its own output, and only if no fault or `--first` cut that short.
   claim before io.Folder.rename(_, from, to, _, _) {
-    any file in old @files {
-      file.ending.fault is none and from == file.partial_name() and to == file.whole_name()
+    any at, file in old @files {
+      is_whole(outputs[at], file.ending) and from == file.partial_name() and to == file.whole_name()
     }
   }
 
@@ -225,16 +236,17 @@ pub fn OutputFiles.finish(take self) -> List<Outcome> {
   // No complete output is held back.
   claim if succeeds {
     io.Folder.rename never failed
-      and io.Folder.rename.calls.size == (old @files).count(file => file.ending.fault is none)
+      and io.Folder.rename.calls.size
+        == range_list(0, outputs.size).count(at => is_whole(outputs[at], (old @files)[at].ending))
   }
 
   for edit file in @files { file.save(@folder) }
-  for file in @files {
-    if file.is_complete() {
+  for at, file in @files {
+    if file.is_complete(outputs[at]) {
       @folder.rename(file.partial_name(), file.whole_name(), durable: false)
     }
   }
 
   @folder.sync()
-  @files.map(file => file.outcome())
+  List.filled_by(@files.size, at => @files[at].outcome(outputs[at]))
 }

@@ -27,7 +27,9 @@ pub data Grouping { keys: List<Named>, totals: List<Total> }
 pub type StreamId = Size
 
 pub data WrittenStep { step: Step, input: StreamId, line: Int }
-pub data Output { name: Text, stream: StreamId }
+
+// `stops_at` is the count of a limit that wasn't written, but was added by `with_first`.
+pub data Output { name: Text, stream: StreamId, stops_at: Size? = none }
 
 pub data Pipeline { source: Text, steps: List<WrittenStep>, outputs: List<Output> }
   where every at, written in steps { written.input <= at },
@@ -39,6 +41,17 @@ pub fn Pipeline.with_only(self, name: Str) -> Pipeline? {
 
   output = try @outputs.first_where(output => output.name == name)
   Pipeline { ..self, outputs: [output] }
+}
+
+// The same pipeline with a limit at the end of each output. Those steps are on no line of the file.
+pub fn Pipeline.with_first(self, count: Size) -> Pipeline {
+  var steps = @steps, outputs = List<Output>()
+  for output in @outputs {
+    steps.push(WrittenStep { step: :limit(count), input: output.stream, line: 0 })
+    outputs.push(Output { name: output.name, stream: steps.size, stops_at: count })
+  }
+
+  Pipeline { source: @source, steps, outputs }
 }
 
 // The height of the tallest expression whose value goes into the step's records.

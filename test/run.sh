@@ -17,6 +17,11 @@ echo 'source ticks output all = ticks | filter true' > all.pipe
 yes '{}' | timeout 5 "$PROGRAM" run all.pipe | head -n 3 > out
 printf '%s\n' '{}' '{}' '{}' | diff - out
 
+# These outputs have lost their limits, so it's --first that stops the reading.
+sed 's/ | limit .*//' endless.pipe > unlimited.pipe
+yes '{}' | timeout 60 "$PROGRAM" run unlimited.pipe --first 2 > out
+printf '%s\n' '# first' '{"n":1}' '{"n":2}' '# later' '{"n":1000}' '{"n":2000}' | diff - out
+
 # Input that can't be read at all is refused, with no output.
 status=0
 "$PROGRAM" run endless.pipe . > out 2> errors || status=$?
@@ -25,3 +30,5 @@ test ! -s out
 echo "fuse: .: it's a folder" | diff - errors
 
 "$PROGRAM" --help | grep -q usage
+"$PROGRAM" --help | grep -q -e --first
+"$PROGRAM" run --help | grep -q -e '--first N'
