@@ -91,3 +91,23 @@ test "both versions agree, and no fused step is given more records" (
     expect usage.given <= streams[pipeline.steps[id - 1].input].records.size
   }
 }
+
+test "with_first gives the start of each output, and says where it may have stopped one" (
+  definitions: List<Definition>,
+  numbers: List<u8>,
+  is_cut_short: Bool,
+) {
+  pipeline = pipeline_of(definitions.first_items(6))
+  input = records(numbers.first_items(12).map(n => "\{\"n\":{n % 5}}").join(" "))
+  fault: Fault? = if is_cut_short { :source("a bad line") } else { none }
+  streams = plain.run(pipeline, input, fault)
+  for count in 0..5 {
+    shortened = pipeline.with_first(count)
+    for at, shown in run(shortened, input, fault).outputs {
+      real = streams[pipeline.outputs[at].stream]
+      expect shown.records == real.records.first_items(count)
+      expect shown.fault == if real.records.size < count { real.fault } else { none }
+      expect shown == real or shortened.outputs[at].stops_at == shown.records.size
+    }
+  }
+}

@@ -714,3 +714,19 @@ test "--first with --into replaces only the files of outputs that it left whole"
     expect text_of("out/refunded.jsonl") == `{"id":3} `
   })
 }
+
+test "--first holds back no output whose own steps allow no more" with scenarios {
+  pipeline = """
+    output limited = s | limit 1 | sort by n | limit 5 | map \{n}
+    output total = s | group \{t: sum(n)}
+    output longer = s | limit 2
+    output flat = s | limit 1 | flatten [1, 2] as i
+    """
+  with_tool(() => {
+    expect run_on("run p.pipe --first 1 --into out", pipeline, `{"n":3} {"n":4}`) == CommandResult {
+      stdout: whole("limited", 1) + whole("total", 1) + partial("longer", 1) + partial("flat", 1),
+    }
+
+    expect text_of("out/limited.jsonl") == `{"n":3} ` and text_of("out/total.jsonl") == `{"t":7} `
+  })
+}

@@ -43,15 +43,35 @@ pub fn Pipeline.with_only(self, name: Str) -> Pipeline? {
   Pipeline { ..self, outputs: [output] }
 }
 
-// The same pipeline with a limit at the end of each output. Those steps are on no line of the file.
+// The same pipeline with a limit at the end of each output that could have more records. Those
+// steps are on no line of the file.
 pub fn Pipeline.with_first(self, count: Size) -> Pipeline {
   var steps = @steps, outputs = List<Output>()
   for output in @outputs {
-    steps.push(WrittenStep { step: :limit(count), input: output.stream, line: 0 })
-    outputs.push(Output { name: output.name, stream: steps.size, stops_at: count })
+    if @most_records(output.stream) is some(most) and most <= count {
+      outputs.push(output)
+    } else {
+      steps.push(WrittenStep { step: :limit(count), input: output.stream, line: 0 })
+      outputs.push(Output { name: output.name, stream: steps.size, stops_at: count })
+    }
   }
 
   Pipeline { source: @source, steps, outputs }
+}
+
+// A count that the stream can't pass, whatever the source has, if its steps give one.
+pub fn Pipeline.most_records(self, stream: StreamId) -> Size? {
+  require stream <= @steps.size
+
+  if stream == 0 { return none }
+  written = @steps[stream - 1]
+  before = @most_records(written.input)
+  match written.step {
+    :limit(count) => min(count, before else count)
+    :group(grouping) => if grouping.keys.is_empty() { 1 } else { before }
+    :flatten(_) => none
+    :filter(_) | :map(_) | :skip(_) | :running(_) | :sort(_) => before
+  }
 }
 
 // The height of the tallest expression whose value goes into the step's records.
