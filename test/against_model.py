@@ -9,7 +9,7 @@ import sys
 from pathlib import Path
 
 from mixed_cases import mixed_case
-from model import BAD_LINE, to_json
+from model import BAD_LINE, allows_more, first, to_json
 
 
 def fuse(case, command, *options):
@@ -49,19 +49,35 @@ def files_in_folder():
     return {path.name: path.read_bytes().decode() for path in Path("tables").glob("*")}
 
 
-def check_into(case):
-    """The folder still has the files of earlier cases, whose outputs have the same few names."""
+def check_into(case, outputs, *options, stopped=()):
+    """The folder still has the files of earlier cases, whose outputs have the same few names.
+    `stopped` names the outputs that --first stops."""
     files, summary = files_in_folder(), ""
-    for name, (records, failed_on) in case.outputs.items():
-        file = f"{name}.jsonl" if failed_on is None else f"{name}.jsonl.partial"
+    for name, (records, failed_on) in outputs.items():
+        is_whole = failed_on is None and name not in stopped
+        assert not is_whole or outputs[name] == case.outputs[name]
+        file = f"{name}.jsonl" if is_whole else f"{name}.jsonl.partial"
         files.pop(f"{name}.jsonl.partial", None)
         files[file] = "".join(to_json(record) + "\n" for record in records)
-        line = {"output": name, "file": file, "records": len(records), "complete": failed_on is None}
+        line = {"output": name, "file": file, "records": len(records), "complete": is_whole}
         summary += json.dumps(line, separators=(",", ":")) + "\n"
-    done = fuse(case, "run", "--into", "tables")
+    done = fuse(case, "run", "--into", "tables", *options)
     assert done.stdout == summary, f"\n{done.stdout}\nin place of\n{summary}"
     assert files_in_folder() == files, f"\n{files_in_folder()}\nin place of\n{files}"
-    check_failures(case, done, case.outputs)
+    check_failures(case, done, outputs)
+
+
+def check_first(case, count):
+    option = f"--first={count}"
+    outputs = {name: first(count, stream) for name, stream in case.outputs.items()}
+    check_run(case, fuse(case, "run", option), outputs)
+    name = list(outputs)[-1]
+    check_run(case, fuse(case, "run", option, "--output", name), {name: outputs[name]})
+    stopped = [
+        name for name, stream in outputs.items()
+        if len(stream.records) == count and allows_more(count, case.chains[name])
+    ]
+    check_into(case, outputs, option, stopped=stopped)
 
 
 def check_compare(case, done):
@@ -76,7 +92,7 @@ def check(case):
         file.write(case.pipeline)
     check_run(case, fuse(case, "run"), case.outputs)
     check_compare(case, fuse(case, "compare"))
-    check_into(case)
+    check_into(case, case.outputs)
     for name, stream in case.outputs.items():
         check_run(case, fuse(case, "run", "--output", name), {name: stream})
 
@@ -89,6 +105,7 @@ def check_cases(has_bad_line):
         streams += case.outputs.values()
         try:
             check(case)
+            check_first(case, seed % 6)
         except Exception:
             print(f"mixed_case({seed}, {has_bad_line}):\n{case.pipeline}")
             print(case.input.encode(errors="backslashreplace").decode())

@@ -22,6 +22,11 @@ printf '%s\n' '{}' '{}' | diff - made/tables/b.jsonl
 mkdir before
 cp made/tables/* before
 
+# It stops for --first too, and then only a whole output replaces its file.
+yes '{}' | timeout 60 "$PROGRAM" run few.pipe --first 1 --into made/tables > out
+echo '{}' | diff - made/tables/b.jsonl.partial
+diff -x '*.partial' before made/tables
+
 # Standard input that can't be read at all makes no folder.
 expect_error "fuse: standard input: it's a folder" "$PROGRAM" run few.pipe --into new < .
 test ! -e new

@@ -49,6 +49,8 @@ for step in 'flatten [n] as n' 'limit 5' 'sort by n'; do
   echo "source s output a = s $(repeated 999 "| $step ") | map {n: n $(repeated 998 '+ 1')}" > large.pipe
   try_all few
   printf '%s\n' '{"n":999}' '{"n":1000}' '{"n":1001}' | diff - out
+  "$PROGRAM" run large.pipe few --first 2 > out
+  printf '%s\n' '{"n":999}' '{"n":1000}' | diff - out
 done
 
 # The deepest values, at the end of the longest chain.
@@ -61,6 +63,8 @@ done
 { echo 'source s'; seq 2000 | sed 's/.*/output a& = s | filter n > 1 | limit &/'; } > large.pipe
 try_all few
 test "$(grep -c '"n"' out)" = 3999
+"$PROGRAM" run large.pipe many --first 3 > out
+test "$(grep -c '"n"' out)" = 5997
 
 # There may be more outputs than a process can have open files.
 (ulimit -n 64; "$PROGRAM" run large.pipe many --into tables > summary)

@@ -113,6 +113,13 @@ for title, (_, chain) in PRINTED.items():
     print(f"{extra:6.1f} MB more for writing all that comes from {title} into files")
     assert extra < MARGIN_MB, f"the records from {title} are held"
 
+# Several outputs are held for printing, but with --first only that many of each. The last output
+# never gets a record, so the whole source is read.
+statements = "output a = s output b = s | flatten items output none = s | filter false"
+extra = peak_mb(9, statements, "--first", "3") - baseline
+print(f"{extra:6.1f} MB more for the first records of several outputs")
+assert extra < MARGIN_MB, "records after the first are held"
+
 # Many outputs get their records together, or take turns as each one's buffer is released.
 for chain in ["s | limit 1000", "s | limit 1 | sort by id + {} | flatten {} as x | flatten {} as y"]:
     chains = [chain.format(at, HUNDRED, HUNDRED[:10]) for at in range(500)]

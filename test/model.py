@@ -255,3 +255,20 @@ def apply(step, stream):
     if failed_on is not None and step[0] in ("sort", "group"):
         return Stream([], failed_on)
     return Stream(passed_on(step, records), failed_on)
+
+
+def first(count, stream):
+    """What `--first` shows of an output. A failure after that many records doesn't count."""
+    return Stream(stream.records[:count]) if len(stream.records) >= count else stream
+
+
+def allows_more(count, steps):
+    """Whether `--first` has to take it that these steps could give more than `count` records."""
+    for kind, *parts in reversed(steps):
+        if kind == "flatten":
+            return True
+        if kind == "limit" and parts[0] <= count:
+            return False
+        if kind == "group" and not parts[0]:
+            return count == 0
+    return True
