@@ -3,6 +3,7 @@
 import ./machine
 import ./meaning { Flow, passed_on, stream_in, through, whole }
 import ./operator { Fault }
+import ./output_files { is_whole }
 import ./pipeline { Pipeline, StreamId }
 import ./plain
 import ./rules { obeys }
@@ -79,6 +80,35 @@ pub proof fn one_output_is_unchanged(
       output.name == name and only.outputs == [output] and alone.outputs == [together.outputs[at]]
     }
   }
+}
+
+// With `--first`, each output is the start of the real one, and has its fault only if that came
+// sooner. One that `--into` would take for whole is all of the real one.
+pub proof fn first_gives_the_start(
+  pipeline: Pipeline,
+  count: Size,
+  records: [Record],
+  fault: Fault?,
+  at: Size,
+) {
+  require at < pipeline.outputs.size
+  claim if pipeline.with_first(count) returns limited
+      and machine.run(limited, records, fault) returns fused
+      and plain.run(pipeline, records, fault) returns streams {
+    (shown, real) = (fused.outputs[at], streams[pipeline.outputs[at].stream])
+    limited.outputs[at].name == pipeline.outputs[at].name
+      and shown.records == real.records[..min(count, real.records.size)]
+      and shown.fault == (if real.records.size < count { real.fault } else { none })
+      and if is_whole(limited.outputs[at], shown.ending()) { shown == real }
+  }
+
+  source = Flow { records, fault }
+  stream = pipeline.outputs[at].stream
+  if pipeline.with_first(count) returns limited {
+    later_steps_change_nothing(pipeline, limited, stream, source)
+  }
+
+  a_limit_takes_the_first(count, stream_in(pipeline, stream, source))
 }
 
 proof fn later_steps_change_nothing(small: Pipeline, large: Pipeline, id: Size, source: Flow) {

@@ -1,5 +1,7 @@
 // A pipeline as it was written: one source, the steps that lead from it, and the outputs.
 import ./expression { Expression, Named, name_text }
+import ./operator { Stream }
+import ./rules { all_obey, is_within }
 
 pub type Step =
   | filter(Expression)
@@ -46,8 +48,16 @@ pub fn Pipeline.with_only(self, name: Str) -> Pipeline? {
 // The same pipeline with a limit at the end of each output that could have more records. Those
 // steps are on no line of the file.
 pub fn Pipeline.with_first(self, count: Size) -> Pipeline {
+  claim @steps.is_prefix_of(result.steps) and result.outputs.size == @outputs.size
+  claim every at, output in result.outputs {
+    @is_limited(@outputs[at], count, output, result.steps)
+  }
+
   var steps = @steps, outputs = List<Output>()
   for output in @outputs {
+    invariant @steps.is_prefix_of(steps)
+    invariant every at, done in outputs { @is_limited(@outputs[at], count, done, steps) }
+
     if @most_records(output.stream) is some(most) and most <= count {
       outputs.push(output)
     } else {
@@ -59,9 +69,34 @@ pub fn Pipeline.with_first(self, count: Size) -> Pipeline {
   Pipeline { source: @source, steps, outputs }
 }
 
+// Whether `output` is `real` with a limit after it, or is `real` itself and needs none.
+pub spec fn Pipeline.is_limited(
+  self,
+  real: Output,
+  count: Size,
+  output: Output,
+  steps: [WrittenStep],
+) -> Bool {
+  if output == real
+      and real.stream <= @steps.size
+      and @most_records(real.stream) returns some(most)
+      and most <= count {
+    return true
+  }
+
+  output.name == real.name
+    and output.stops_at == count
+    and 1 <= output.stream <= steps.size
+    and steps[output.stream - 1].step == :limit(count)
+    and steps[output.stream - 1].input == real.stream
+}
+
 // A count that the stream can't pass, whatever the source has, if its steps give one.
 pub fn Pipeline.most_records(self, stream: StreamId) -> Size? {
   require stream <= @steps.size
+  claim every streams: List<Stream> {
+    if all_obey(@steps, streams) and result is some(most) { is_within(streams[stream], most) }
+  }
 
   if stream == 0 { return none }
   written = @steps[stream - 1]

@@ -7,7 +7,7 @@ import ./group_keys
 import ./number { Number }
 import ./operator { Stream }
 import ./ordering { list_order, order }
-import ./pipeline { Aggregate, Flatten, Grouping, SortKey, Step, Total }
+import ./pipeline { Aggregate, Flatten, Grouping, SortKey, Step, Total, WrittenStep }
 import ./value { Field, Record, Value }
 
 // A step takes records up to the first that it fails on. A full limit takes no more, and so hides
@@ -30,6 +30,18 @@ pub spec fn obeys(step: Step, input: Stream, output: Stream) -> Bool {
     } else {
       has_passed_on(step, input.records[..taken], output.records)
     }
+}
+
+// `streams` has each stream by its id.
+pub spec fn all_obey(steps: [WrittenStep], streams: [Stream]) -> Bool {
+  streams.size == steps.size + 1 and every at, written in steps {
+    written.input <= at and obeys(written.step, streams[written.input], streams[at + 1])
+  }
+}
+
+// A stream has no more records than this, and if it has that many, nothing cut it short.
+pub spec fn is_within(stream: Stream, most: Int) -> Bool {
+  stream.records.size < most or (stream.records.size == most and stream.fault is none)
 }
 
 pub spec fn can_take(step: Step, record: Record) -> Bool {
@@ -215,6 +227,7 @@ pub spec fn members(grouping: Grouping, records: [Record], key: [Value]) -> [Rec
 // The groups' keys, in order of first appearance. With no `by`, there's one even for no records.
 pub spec fn distinct_keys(grouping: Grouping, records: [Record]) -> [[Value]] {
   claim every key in result { key.size == grouping.keys.size }
+  claim if grouping.keys.size == 0 { result.size == 1 } else { result.size <= records.size }
 
   last = records.last() else return if grouping.keys.size == 0 { [[]] } else { [] }
   earlier = distinct_keys(grouping, records[..records.size - 1])
