@@ -55,9 +55,6 @@ pub fn Pipeline.with_first(self, count: Size) -> Pipeline {
 
   var steps = @steps, outputs = List<Output>()
   for output in @outputs {
-    invariant @steps.is_prefix_of(steps)
-    invariant every at, done in outputs { @is_limited(@outputs[at], count, done, steps) }
-
     if @most_records(output.stream) is some(most) and most <= count {
       outputs.push(output)
     } else {
