@@ -9,6 +9,7 @@ group.
     tmp/fuse compile examples/shop.pipe
     tmp/fuse compare examples/shop.pipe examples/orders.jsonl
     tmp/fuse run examples/shop.pipe examples/orders.jsonl --output best_customers
+    tmp/fuse run examples/shop.pipe examples/orders.jsonl --first 3
     tmp/fuse run examples/shop.pipe examples/orders.jsonl --into tmp/tables
 
 - `compile` prints the loop program, and says why each buffer remains and which steps are shared.
@@ -31,6 +32,20 @@ failed, and 3 if the versions differ.
 In `run`, a bad line ends the source there, if it's reached. An output that needed no more records
 is complete. The others keep the records that came before, and are named on standard error, and the
 exit code is 2 even if a step failed too. `compare` refuses any bad line, with no report.
+
+## A quick look
+
+`run --first N` gives just the first N records of each output, or all of them if it has fewer, as if
+each ended in `limit N`. They're exactly the start of the real output, since a sort or a group still
+takes in all that reaches it. No more than N of an output are held for printing, and reading stops
+once no output needs more, so it works on an endless source. A failed step or a bad line counts
+against an output only if it comes before that output has its N records.
+
+N is a whole number, 0 or more. The option goes with `--output` and `--into`, but **only a whole
+output replaces its file**. With `--into`, one that gets to N records may have more, so it's left in
+`NAME.jsonl.partial`, with `"complete":false` in the summary. That's no failure, and doesn't change
+the exit code. An output with fewer is written as usual, and so is one whose own steps allow no more
+than N, as when it ends in `limit N`.
 
 ## A file for each output
 
@@ -148,12 +163,17 @@ whether it fails, from the code. They say nothing of speed.
   more times than its input has records. The count that's kept for a step is the number of times
   that its code was really called.
 
+**`--first N` is proved to give the start of each output** (src/guarantees.stet and `main.execute`):
+- Each output has the first N records of the real one, in order, or all of them if there are fewer.
+  It has the real one's failure if that came before N records, and otherwise none.
+- An output that `--into` takes for complete is all of the real one, which had no failure.
+
 **With `--into`, only a complete output is proved to replace its file** (`main.run_into` and
 src/output_files.stet):
 - The code that writes the files is handed each output's right records, in order, by one run of the
   fused program. If the run gets as far as its summary, the exit code is as above.
-- A partial file is renamed only if its output wasn't cut short, and only after the last write and
-  sync of every file have succeeded. The summary comes after the renames.
+- A partial file is renamed only if its output wasn't cut short or stopped by `--first`, and only
+  after the last write and sync of every file have succeeded. The summary comes after the renames.
 - No partial file is started until the folder is locked, and none in a run that's refused for
   another run, an input or the case of its names. Noticing those is only tested.
 
@@ -189,6 +209,9 @@ states the rules without it, and `plain.run` claims them:
   test/against_model.py checks those, and that other files are left alone, for all its pipelines.
   src/main.tests tries the refusals, and a kill, a power cut, a failing disk or a second run at the
   file operations of a small run. test/into.sh tries endless sources and a kill on a real disk.
+- That `--first` stops the reading (test/run.sh), holds no more records (test/memory.py), refuses
+  any other N, and still replaces the file of an output that allows no more than N.
+  test/against_model.py runs all its pipelines with it too, alone and with each other option.
 - That ready records appear before `run` waits for input, and that it ends when its reader goes or
   the disk is full. test/streaming.py gives 300 random pipelines their input a line at a time.
 - That a very long text or a very wide record takes seconds, in test/large.sh.
