@@ -143,60 +143,65 @@ and `coalesce(a, b)`.
 
 ## What's proved and what's tested
 
-The proofs hold for every parsed pipeline and list of parsed records, whether or not a bad line ends
-it, on which the runs finish and don't run out of memory. They take an expression's value, and
-whether it fails, from the code. They say nothing of speed.
+The proofs cover any pipeline and any records, even if a bad line ends them, provided that the run
+finishes and has enough memory for its work and to compare any two values. They say nothing of speed
+or of how much is held. Every rule below leaves out these parts, which are only tested:
+- Reading the command line, the pipeline and the records.
+- Working out an expression, and whether that fails.
+- Writing the results: each record's JSON, the printing of several outputs, the bytes in the files
+  of `--into`, and the loops that `compile` prints.
 
 **Fusing is proved to change nothing** (src/guarantees.stet, and the claims of `machine.run`,
 `fuse.fuse`, `main.run`, `main.run_while_reading` and src/printer.stet):
 - Each output of the fused version has the same records as the plain one, in the same order, and
-  the same failure if there is one. Every output has just one place in the fused program.
-- That holds for `run` too, which feeds the fused program as it reads. When it stops early, no
-  records that it left unread could have changed an output. Unless reading can't start or a write
-  fails, its exit code is 2 if a bad line cut an output short, 1 if only failed steps did, and 0 if
-  none was cut short.
-- With one output, `run` prints each of those records once, in order, and counts them rightly. With
-  several, it hands them to be printed, and laying them out is only tested.
-- `--output NAME` gives that output just as a run of all the outputs does.
-- Adding steps and outputs, with whatever limits, never changes an output that was already there.
-- The fused program never has the same step twice after the same chain of steps, and runs no step
-  more times than its input has records. The count that's kept for a step is the number of times
-  that its code was really called.
+  the same failure if there is one.
+- That holds for `run` too. When it stops reading early, the rest of the input couldn't have changed
+  any output.
+- An output depends only on its own chain of steps, so a limit or a failure in another branch never
+  changes it. Nor does picking it with `--output`.
+- A step that several outputs share runs at most once for each record that reaches it. Chains share
+  their steps as far as they're written alike, and the count of each step's runs is exact.
+- With one output, `run` prints each of its records once, in order.
+- `run` chooses exit code 2 if a bad line cut an output short, 1 if only failed steps did, and 0 if
+  none was cut short. That leaves out a run that can't start reading, or whose write fails.
 
 **`--first N` is proved to give the start of each output** (src/guarantees.stet and `main.execute`):
 - Each output has the first N records of the real one, in order, or all of them if there are fewer.
   It has the real one's failure if that came before N records, and otherwise none.
-- An output that `--into` takes for complete is all of the real one, which had no failure.
+- If `--into` counts an output as complete, it's all of the real one, and that had no failure.
 
-**With `--into`, only a complete output is proved to replace its file** (`main.run_into` and
-src/output_files.stet):
-- The code that writes the files is handed each output's right records, in order, by one run of the
-  fused program. If the run gets as far as its summary, the exit code is as above.
-- A partial file is renamed only if its output wasn't cut short or stopped by `--first`, and only
-  after the last write and sync of every file have succeeded. The summary comes after the renames.
-- No partial file is started until the folder is locked, and none in a run that's refused for
-  another run, an input or the case of its names. Noticing those is only tested.
+**`--into` is proved to rename only complete outputs** (`main.run_into` and src/output_files.stet):
+- The code that writes the files is given each output's right records, in order. A run that prints
+  its summary chooses its exit code as above.
+- A partial file becomes `NAME.jsonl` only if its output wasn't cut short or stopped by `--first`,
+  and only once every file has been saved to the disk. The summary comes after that. It's only
+  tested that nothing else changes an old file, and that a kill leaves it whole.
+- No partial file is started until the folder is locked. None is started if the run is refused
+  because of another run, an input that it would replace, or names that differ only in case.
+  Noticing those three is only tested.
 
-**Each step is proved to follow its rule.** Both versions share the steps' code, so src/rules.stet
-states the rules without it, and `plain.run` claims them:
+**Each step is proved to follow its rule.** Both versions use the same code for a step, so they
+could agree and both be wrong. So src/rules.stet states each rule separately, and `plain.run` claims
+them:
 - `filter`, `map`, `flatten`, `limit` and `skip` pass on just what the table above says.
-- `sort` loses and repeats no record. Its records are in order and ties keep theirs, given that
-  comparing any two of them would finish.
+- `sort` loses and repeats no record. Its records are in order, and ties keep theirs.
 - `group` puts each record in exactly one group, and two keys share a group just when they're `==`.
   Groups come in order of first appearance, each with its key and the totals of just its records.
 - In `running` and `group`, counts and sums are exact, `min` and `max` are the least and greatest
-  values, `collect` has them all in order, and `avg` divides the exact sum by the count.
+  values, and `collect` has them all in order. `avg` divides the exact sum by the count, but the
+  division is only tested.
 - A step fails on the first record that it can't work on, and on no other. It keeps the records
   before that, except that a sort or a group passes on none.
-- Sorting, `min`, `max` and `==` use one consistent order of values, where numbers compare exactly.
+- `sort`, `group`, `min`, `max` and `==` use one consistent order of values, in which numbers
+  compare exactly. Where the values are records, as in `group by address`, it's only tested that
+  they're compared by all their fields, in order of name.
 
 **Only tested:**
-- What expressions come to, including `<` and `>`, and the division in `avg`. So too that records
-  compare by their fields in order of name, and the order of the fields after `running` or `group`.
-  test/against_model.py runs 1,500 random pipelines against a separate model in Python, with every
-  operator, function and total, on nulls, fractions, text, lists, records and values of the wrong
-  kind. It checks each output, each failure's record, and the exit code. It runs 1,500 more on input
-  that has a bad line.
+- What expressions come to, including `<` and `>`, and the order of the fields after `running` or
+  `group`. test/against_model.py runs 1,500 random pipelines against a separate model in Python,
+  with every operator, function and total, on nulls, fractions, text, lists, records and values of
+  the wrong kind. It checks each output, each failure's record, and the exit code. It runs 1,500
+  more on input that has a bad line.
 - That the printed loops are the program that runs. test/printed_loops.py runs them for those
   pipelines and 600 more, and they have to give the same records, read as many, and run each step
   as often. They don't show what follows a failure, so if there's one, each output's loops are
@@ -210,7 +215,7 @@ states the rules without it, and `plain.run` claims them:
   src/main.tests tries the refusals, and a kill, a power cut, a failing disk or a second run at the
   file operations of a small run. test/into.sh tries endless sources and a kill on a real disk.
 - That `--first` stops the reading (test/run.sh), holds no more records (test/memory.py), refuses
-  any other N, and still replaces the file of an output that allows no more than N.
+  a bad N, and still replaces the file of an output whose own steps allow no more than N.
   test/against_model.py runs all its pipelines with it too, alone and with each other option.
 - That ready records appear before `run` waits for input, and that it ends when its reader goes or
   the disk is full. test/streaming.py gives 300 random pipelines their input a line at a time.
