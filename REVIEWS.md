@@ -67,3 +67,52 @@ I saw each of these. They look deliberate, or no rule covers them, but they coul
 - **Sorting is costly, even for a quick look.** On 1,000,000 orders (165 MB), `sort by total` holds
   1.6 GB with `--first 3` as without it. Sorting by a record of three fields takes 37 s, where
   naming the three takes 14 s, and `sort by it` takes 74 s.
+
+## 2027-01-07, second review, at 674dfa3
+
+The code is the same as above, so those findings still stand. I read the code again, and tried what
+that review doesn't list:
+- Signals during a run, closed and non-blocking standard streams, a reset socket, a terminal that
+  hangs up, a source or a reader that's silent for five minutes, and appending to the input.
+- Odd paths and repeated options, and the owner and access list of a file that `--into` replaces.
+- Every Unicode character through `sort`, `lower`, `len`, `split` and `--into`, and 200,000 pairs of
+  large and boundary numbers through the arithmetic, both against Python.
+- `compile` and `compare` on merged, dropped and `limit 0` steps, and the deepest values that
+  `flatten`, `group` and `running` can build.
+- Time and memory on 300 columns, padded decimals, tiny floats, large documents and 20,000,000
+  records.
+
+I found no panic, no lost data and no record that breaks a rule.
+
+### Bugs
+
+**3. Looking up keys in a large object in the input takes minutes.**
+
+    python3 -c 'import json; ids = ["user%06d" % i for i in range(400000)]
+    print(json.dumps({"ids": ids, "by_id": {id: {"n": 1} for id in ids}}))' > doc.jsonl
+    echo 'source s  output o = s | flatten ids as id | map {id, n: by_id[id].n}' > look.pipe
+    fuse run look.pipe doc.jsonl | wc -l
+
+It should take seconds. The input is only 15 MB, an export with a list of ids and an object keyed by
+them, and this is the language's only way to turn that into rows. With `n: 1` in place of the lookup
+it takes 0.4 s, and Python gives the same bytes in 3 s.
+
+It took **319 s**, with the right records. Doubling the ids about quadruples the time: 50,000 took
+3.6 s, 100,000 took 16 s and 200,000 took 70 s. Unlike in bug 1, the table is in the data and the
+pipeline is one short line, so try both after a fix.
+
+### For the owner to decide
+
+- **`True` and `TRUE` pick the wrong records, with no warning.** They're read as missing fields, so
+  `filter paid == True` passes just the records where `paid` is null or missing, and
+  `filter paid != FALSE` passes the unpaid ones too. The exit code is 0. Likewise `{o: order-id}` is
+  always null, and `sort by "id"` and `sort by 1` don't sort.
+- **A failure can print the whole data set on standard error.** The message has the whole record,
+  however large. After `group {all: collect(it), t: sum(total)} | flatten all as r`, a division by
+  zero printed a 26 MB line for 26 MB of input, and didn't say which line of the input had the zero.
+- **Held outputs can take 40 times their size, where README.md says about ten.** With two outputs,
+  100,000 records that each have a list of 200 digits (42 MB) took 1.7 GB.
+- **A repeated `--output` drops all but the last.** `-o a -o t --into d` writes only t.jsonl and
+  exits with 0, so an old a.jsonl would stay.
+- **A list in a field with an odd name can't be flattened in place.** `flatten it["odd name"]` is
+  refused for want of `as`, though it's a field of the record itself, and `as` takes no quoted name.
