@@ -1,10 +1,5 @@
 # Notes
 
-## Open question
-- Should `--first N --into FOLDER` replace `NAME.jsonl` with just N records? The ticket allows the two
-  options together, but doesn't lift rule 7, and a quick look would then destroy a whole table. So
-  rule 7 is kept: an output that `--first` stops is left in `NAME.jsonl.partial`.
-
 ## Rules that must always hold
 1. Each output of the fused program has exactly the records of the plain one, in the same order.
 2. A limit stops only its own branch. An output has the same records whether it's run alone or with
