@@ -730,3 +730,60 @@ test "--first holds back no output whose own steps allow no more" with scenarios
     expect text_of("out/limited.jsonl") == `{"n":3} ` and text_of("out/total.jsonl") == `{"t":7} `
   })
 }
+
+const dated_orders = """
+  \{"id":1,"paid":true,"order date":"2027-01-03","True":"x"}
+  \{"id":2,"paid":false,"order date":"2027-01-01"}
+  \{"id":3,"order date":"2027-01-02","True":"y"}
+
+  """
+
+test "every command refuses True for true" with scenarios {
+  command = each("run", "run --into out", "compare", "compile")
+  with_tool(() => {
+    scenarios.write_file("p.pipe", "source orders\noutput paid = orders | filter paid == True\n")
+    expect run_command("{command} p.pipe", input: dated_orders)
+      == refused(`p.pipe:2:39: write true in lower case, or it.True for a field of that name`)
+  })
+}
+
+test "every command refuses a sort key that reads nothing from the record" with scenarios {
+  command = each("run", "run --into out", "compare", "compile")
+  key = each(`"order date"`, "1")
+  with_tool(() => {
+    scenarios.write_file(
+      "p.pipe",
+      "source orders\noutput latest = orders | sort by paid, {key} desc | limit 2\n",
+    )
+
+    expect run_command("{command} p.pipe", input: dated_orders) == refused(
+      "p.pipe:2:40: this sort key reads nothing from the record: "
+        + `a field is written as name or it["odd name"]`
+    )
+  })
+}
+
+test "a field can still be named True, or be sorted by though its name is odd" with scenarios {
+  with_tool(() => {
+    scenarios.write_file(
+      "p.pipe",
+      """
+        source orders
+        output named = orders | sort by it["order date"] desc
+          | map \{FALSE: id, a: it.True, b: it["True"]}
+        output unknown = orders | filter paid == NULL | map \{id}
+        """,
+    )
+    expect run_command("run p.pipe", input: dated_orders) == CommandResult {
+      stdout: """
+        # named
+        \{"FALSE":1,"a":"x","b":"x"}
+        \{"FALSE":3,"a":"y","b":"y"}
+        \{"FALSE":2,"a":null,"b":null}
+        # unknown
+        \{"id":3}
+
+        """,
+    }
+  })
+}
