@@ -171,3 +171,89 @@ test "with no name, a flatten is accepted just when it replaces the list that it
     expect mistake(bare).ends_with(": expected \"as\" and a name for each item")
   }
 }
+
+// Each place where a step takes an expression, with _ for that.
+const places_in_steps: List<Text> = [
+  "filter _",
+  "map _",
+  "flatten _ as x",
+  `running {t: sum(_)}`,
+  "sort by a, [a, _] desc",
+  "group by k: _",
+  `group {t: collect(_)}`,
+]
+
+// Each place where an expression holds another. The rest of it reads nothing from the record.
+const places_in_expressions: List<Text> = [
+  "_",
+  "(_).a",
+  "(_)[0]",
+  "[1][_]",
+  "-(_)",
+  "(not _)",
+  "(_ + 1)",
+  "(1 == _)",
+  "(_ if true else 1)",
+  "(1 if _ else 2)",
+  "(1 if false else _)",
+  "len(_)",
+  "contains(_, 1)",
+  "contains([1], _)",
+  "[1, _]",
+  `{a: 1, b: _}`,
+  `{**_}`,
+]
+
+test "wherever it stands, a bare true or false is accepted only in lower case" {
+  word = each("true", "false")
+  capitals = each(0..1 << word.size)
+  var spelled = ""
+  for at, letter in word.bytes {
+    spelled.push(if ((capitals >> at) & 1) == 1 { letter.upper_ascii() } else { letter })
+  }
+
+  for step in places_in_steps {
+    for place in places_in_expressions {
+      text = "source s output a = s | {step.replace("_", place)}"
+      found = mistake(text.replace("_", spelled))
+      if spelled == word {
+        expect found == "no mistake"
+      } else {
+        expect found.starts_with("1:{text.find_or_end('_') + 1}: write {word} in lower case")
+      }
+    }
+  }
+}
+
+test "a field's name can't be left to a bare True" {
+  step = each(`map {True}`, "group by True", "flatten True", "sort by True")
+  expect mistake("source s output a = s | {step}").contains(": write true in lower case")
+}
+
+test "True is still a name where it can't be taken for a value, and so are other words" {
+  step = each(
+    `map {True: 1, a: it.True, b: it["FALSE"], c: user.False, it.TRUE}`,
+    "flatten it.True",
+    "flatten items as True",
+    `group by True: a {False: count()}`,
+    "sort by NULL, None, Truer, is_True, IT",
+  )
+  expect mistake("source True output False = True | {step}") == "no mistake"
+}
+
+test "a sort key is accepted just when some part of it reads the record" {
+  (readers, constants) =
+    (["a", "it", `it["a b"]`], ["1", `"a"`, "null", "true", "[]", `{}`, "1 / 0"])
+  (before, after) = each(("", ""), ("a, ", " desc"), ("", " asc, a"))
+  start = "source s output a = s | sort by {before}"
+  for outer in places_in_expressions {
+    for inner in places_in_expressions {
+      text = start + outer.replace("_", inner) + after
+      for part in readers { expect mistake(text.replace("_", part)) == "no mistake" }
+      for part in constants {
+        expect mistake(text.replace("_", part))
+          .starts_with("1:{start.size + 1}: this sort key reads nothing from the record")
+      }
+    }
+  }
+}
