@@ -29,6 +29,8 @@
 - The order of a record's fields is kept, but doesn't matter to `==`, sorting or grouping.
 - Two fields that are written in one record, group or `running` can't have the same name, as in
   `{customer.name, product.name}`. Where `**` brings in a name that's also there, the later wins.
+- A sort key reads the record if any part of it names a field or `it`, even a part that's never
+  worked out. Messages and explanations write `it.True` as `True`, like any other field.
 - `contains` looks in a list by `==`, so it gives true or false even for null.
 - A number in a pipeline has no exponent, though one in a record may.
 - With no values, `sum` and `count` are 0, and `avg`, `min` and `max` are null.

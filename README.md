@@ -141,6 +141,13 @@ and `coalesce(a, b)`.
 - Any other value of the wrong kind, or a division by zero, fails the step. That ends the outputs
   below it, which keep their records so far, and the other outputs carry on.
 
+Every command refuses these two slips, with their line and column, and exit code 2:
+- A bare name in an expression that spells `true` or `false` with any capital letter, as in
+  `paid == True`. `it.True`, `it["True"]` and `{True: 1}` name a field, and so does any other bare
+  name, even `NULL`.
+- A sort key that reads nothing from the record, as in `sort by "order date"` or `sort by 1`. A
+  field is written as `name` or `it["odd name"]`.
+
 ## What's proved and what's tested
 
 The proofs cover any pipeline and any records, even if a bad line ends them, provided that the run

@@ -79,6 +79,26 @@ fn Member.height(self) -> Int {
   }
 }
 
+// Whether any part of the expression is the record, or one of its fields.
+pub fn Expression.reads_record(self) -> Bool {
+  match self {
+    :constant(_) => false
+    :current => true
+    :field(inner, _) | :negative(inner) | :inverse(inner) => inner.reads_record()
+    :index(a, b) | :binary(_, a, b) => a.reads_record() or b.reads_record()
+    :choice(a, b, c) => a.reads_record() or b.reads_record() or c.reads_record()
+    :call(_, items) | :list(items) => items.any(item => item.reads_record())
+    :record(members) => members.any(member => member.reads_record())
+  }
+}
+
+fn Member.reads_record(self) -> Bool {
+  match self {
+    :named(named) => named.value.reads_record()
+    :spread(inner) => inner.reads_record()
+  }
+}
+
 // A pipeline leaves the current record unnamed, while the loop program has it in a variable.
 pub type Style = pipeline | loops(record: Text)
 

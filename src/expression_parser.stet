@@ -137,7 +137,19 @@ fn parse_word(edit input: Scanner) -> Expression {
     else => if not expression.is_plain_name(word) { fail input.error_at(start, "expected a value") }
   }
 
-  if not input.eat_token("(") { return :field(:current, word) }
+  if not input.eat_token("(") {
+    // As a field, True would be missing, and so `==` to any other that's missing.
+    lower = word.lower_ascii()
+    if lower is "true" | "false" {
+      fail input.error_at(
+        start,
+        "write {lower} in lower case, or it.{word} for a field of that name",
+      )
+    }
+
+    return :field(:current, word)
+  }
+
   function = Function.from_name(word) else {
     names = Function.all.map(known => known.name).join(", ")
     fail input.error_at(start, "there's no function \"{word}\" here, only {names}")

@@ -156,7 +156,15 @@ fn parse_sort_keys(edit input: Scanner) -> List<SortKey> {
   expect_keyword(edit input, "by")
   var keys = List<SortKey>()
   loop {
+    start = next_offset(edit input)
     value = parse_expression(edit input)
+    if not value.reads_record() {
+      fail input.error_at(
+        start,
+        `this sort key reads nothing from the record: a field is written as name or it["odd name"]`,
+      )
+    }
+
     is_descending =
       not eat_optional_word(edit input, "asc") and eat_optional_word(edit input, "desc")
     keys.push(SortKey { value, is_descending })

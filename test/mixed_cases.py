@@ -129,6 +129,11 @@ class Generator(random.Random):
         text = pattern % tuple(self.expression(*operand, depth - 1) for operand in operands)
         return f"({text})" if level < loosest or self.random() < 0.05 else text
 
+    def sort_key(self):
+        """One that reads nothing from the record would be refused."""
+        key = self.expression("any")
+        return key if model.reads_record(key) else self.sort_key()
+
     def totals(self, names, aggregates):
         totals = []
         for name in names:
@@ -155,7 +160,7 @@ class Generator(random.Random):
             return kind, self.totals(self.sample(["m", "x", "y"], self.randint(1, 2)), aggregates)
         if kind == "sort":
             orders = self.choices(["", "asc", "desc", "desc"], k=self.randint(1, 3))
-            return kind, [(self.expression("any"), order) for order in orders]
+            return kind, [(self.sort_key(), order) for order in orders]
         names = self.sample(list(FIELDS), self.randrange(3))
         keys = [(name, self.expression(self.choice([FIELDS[name], "any"]))) for name in names]
         return kind, keys, self.totals(["x", "y"][: self.randrange(3)], aggregates + ["collect"])

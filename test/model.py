@@ -175,6 +175,13 @@ def value_in(record, text):
     return evaluate(tree, lambda name: record if name == "it" else record.get(name))
 
 
+def reads_record(text):
+    nodes = list(ast.walk(ast.parse(text, mode="eval")))
+    functions = [node.func for node in nodes if type(node) is ast.Call]
+    names = [node.id for node in nodes if type(node) is ast.Name and node not in functions]
+    return any(name not in WORDS for name in names)
+
+
 def total(aggregate, values):
     values = [value for value in values if value is not None]
     if aggregate == "count":
