@@ -787,3 +787,59 @@ test "a field can still be named True, or be sorted by though its name is odd" w
     }
   })
 }
+
+test "a lookup goes by its own record's table, and fails only if it's reached" with scenarios {
+  pipeline = """
+    rows = s | flatten ids as id
+    output own = rows | map \{id, n: by_id[id].n}
+    output picked = s | flatten xs as x
+      | filter contains([1, 2.50, "3", null, \{a: 1, b: 2}], x) | map \{x}
+    output never = rows | filter id == "zz" | map \{r: \{a: 1, b: 1 / 0}[id]}
+    output fails = rows | map \{id} | map \{r: \{a: 1, b: 1 / 0}[id]}
+    """
+  lines = [
+    `{"ids":["a","B","b"],"by_id":{"b":{"n":2},"a":{"n":1}},`
+      + `"xs":[1.0,"1",2.5,3,"3",null,true,{"b":2,"a":1}]}`,
+    `{"ids":["a"],"by_id":{"a":{"n":7}}}`,
+  ]
+  with_tool(() => {
+    expect run_on("run p.pipe", pipeline, lines.join(" ")) == CommandResult {
+      exit_code: 1,
+      stdout: """
+        # own
+        \{"id":"a","n":1}
+        \{"id":"B","n":null}
+        \{"id":"b","n":2}
+        \{"id":"a","n":7}
+        # picked
+        \{"x":1}
+        \{"x":2.5}
+        \{"x":"3"}
+        \{"x":null}
+        \{"x":\{"b":2,"a":1}}
+        # never
+        # fails
+
+        """,
+      stderr: """
+        fuse: fails stopped after 0 records: 1 / 0 divides by zero
+          in the record \{"id":"a"}
+
+        """,
+    }
+  })
+}
+
+test "a table of 500 codes is looked up for each of many records" with scenarios {
+  table = List.filled_by(500, at => "c{at}: {at}").join(", ")
+  pipeline = """
+    output o = s | flatten ks as k | flatten times as t | map \{r: \{{table}}[k]}
+      | group \{all: count(), found: count(r), total: sum(r)}
+    """
+  keys = List.filled_by(600, at => "\"c{at}\"").join(",")
+  line = "\{\"ks\":[{keys}],\"times\":[0{",0".repeat(399)}]}"
+  with_tool(() => {
+    expect run_on("run p.pipe", pipeline, line)
+      == CommandResult { stdout: `{"all":240000,"found":200000,"total":49900000}` + "\n" }
+  })
+}

@@ -43,6 +43,24 @@ flatten [1, 2] as i | running {most: max(it)} | sort by it
 flatten [1, 1] as i | group by whole: it {all: collect(it)} | map whole
 END
 
+# Each of these lookups takes a second or two, in a table that's in the pipeline or the input.
+look_up() {
+  echo "source s output a = s | $2 | group {found: count(r), total: sum(r)}" > large.pipe
+  timeout 30 "$PROGRAM" run large.pipe "$1" > out || { echo "a lookup in $1 is too slow"; exit 1; }
+  echo "$3" | diff - out
+}
+
+seq 1000000 | awk '{printf "{\"id\":%d,\"k\":\"c%d\"}\n", $1, $1 % 5000}' > codes
+look_up codes "map {id, r: {$(seq 0 499 | sed 's/.*/c&: &/' | paste -s -d , -)}[k]}" \
+  '{"found":100000,"total":24950000}'
+look_up codes "filter contains([$(seq -s , -f '"c%g"' 0 2 9998)], k) | map {r: id % 5000}" \
+  '{"found":500000,"total":1249500000}'
+
+ids=$(seq 400000 | sed 's/.*/"user&"/' | paste -s -d , -)
+by_id=$(seq 400000 | sed 's/.*/"user&":{"n":&}/' | paste -s -d , -)
+echo "{\"ids\":[$ids],\"by_id\":{$by_id}}" > users
+look_up users 'flatten ids as id | map {id, r: by_id[id].n}' '{"found":400000,"total":80000200000}'
+
 # The longest chain, with the tallest expression at its end.
 head -n 3 many > few
 for step in 'flatten [n] as n' 'limit 5' 'sort by n'; do
