@@ -86,3 +86,66 @@ test "a value of the wrong kind is a failure" {
   expect answer(`split(name, "")`) == `split(name, "") has an empty separator`
   expect answer("{"9".repeat(1000)} + 1").ends_with("+ 1 has too many digits")
 }
+
+test "a table of any size has just the keys that were put in it" {
+  size = each(0, 1, 2, 127, 128, 129, 130, 300)
+  entries = List.filled_by(size, at => "\"k{at * 2}\": {at}").join(", ")
+  owner = each("\{{entries}}", "\{key, {entries}}", "table", `{key, **table}`)
+  var input = expression_parser.scanner("{owner}[key]")
+  lookup = expression_parser.parse_expression(edit input)
+  record = Record.parse("\{\"table\": \{{entries}}}")
+  for n in -1..=size * 2 {
+    found = evaluate(lookup, record.with_field("key", text_value("k{n}"))).json()
+    expect found == if n >= 0 and n % 2 == 0 and n < size * 2 { "{n / 2}" } else { "null" }
+  }
+}
+
+// Some of these are `==` to others, and some only look alike.
+const items: List<Text> = [
+  "null",
+  "false",
+  "true",
+  "0",
+  "-1",
+  "1",
+  "1.0",
+  "2.50",
+  "2.5",
+  "10",
+  `""`,
+  `"1"`,
+  `"a"`,
+  `"B"`,
+  `"é"`,
+  "[]",
+  "[1]",
+  "[1.00]",
+  "[1, null]",
+  `{}`,
+  `{a: 1, b: 2}`,
+  `{b: 2.0, a: 1}`,
+  `{a: 1}`,
+  "count",
+  "absent",
+  "user",
+  `{id: 7}`,
+]
+
+test "a list contains just what's == to one of its items, in any order" (picks: List<u8>) {
+  listed = picks.first_items(40).map(pick => items[Int(pick) % items.size])
+  for wanted in items {
+    comparisons = listed.map(item => " or {item} == {wanted}").join("")
+    expect answer("contains([{listed.join(", ")}], {wanted})") == answer("false{comparisons}")
+  }
+}
+
+test "a table is quoted as it was written, and fails only when it's worked out" {
+  expect answer(`{b: -1, a: [2 + 1]}[count]`)
+    == `{b: -1, a: [2 + 1]}[count] can't be worked out from a record and a number`
+  expect answer(`-contains([3, 1 + 1], count)`)
+    == "contains([3, 1 + 1], count) is true or false, not a number"
+  expect answer(each(`{a: 1, b: 1 / 0}["a"]`, "contains([3, 1 / 0], count)"))
+    == "1 / 0 divides by zero"
+  expect answer("contains([1], -name)") == "name is text, not a number"
+  expect answer("true or contains([1 / 0], count)") == "true"
+}
