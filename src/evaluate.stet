@@ -149,7 +149,7 @@ fn build_record(members: [Member], record: Record) -> Record {
   var fields = List<Field>()
   for member in members {
     match member {
-      :named(named) => set_field(edit fields, named.name, evaluate(named.value, record))
+      :named(named) => set_field(edit fields, named.name, evaluate(named.value, record).indexed())
       :spread(inner) => match evaluate(inner, record) {
         :null => {}
         :record(other) => set_fields(edit fields, other)

@@ -1,5 +1,6 @@
 // The values that pipelines work on, which are JSON's.
 import json
+import ./name_index { NameIndex }
 import ./number { Number }
 import ./ordering { list_order, weight }
 import ./rules { field_in }
@@ -18,14 +19,36 @@ pub fn text_value(take text: Text) -> Value { :text(Frozen.of(text)) }
 pub data Field { name: Text, value: Value }
 
 // Copies of a record share its fields, so handing one to several branches is cheap.
-pub data Record { fields: Frozen<List<Field>> }
+pub data Record { fields: Frozen<List<Field>>, index: Frozen<NameIndex>? = none }
 
 pub fn Record.of(take fields: List<Field>) -> Record { Record { fields: Frozen.of(fields) } }
 
+// Up to this many fields are quick enough to search one by one.
+const max_unindexed_fields = 128
+
+// The same value, ready for many lookups if it's a wide record. That's worth it for a value inside
+// a record, which all the copies from a flatten share, but not for each record of a stream.
+pub fn Value.indexed(take self) -> Value {
+  if self is :record(record)
+      and record.index is none
+      and record.fields.value.size > max_unindexed_fields {
+    return :record(Record {
+      fields: record.fields,
+      index: Frozen.of(NameIndex(record.fields.value)),
+    })
+  }
+
+  self
+}
+
 // A field that's missing is null.
 pub fn Record.get(self, name: Str) -> Value {
-  field = @fields.value.first_where(field => field.name == name) else return :null
-  field.value
+  found = match @index {
+    some(index) => index.find(@fields.value, name)
+    none => @fields.value.find_where(field => field.name == name)
+  }
+
+  if found is some(at) { @fields.value[at].value } else { :null }
 }
 
 // A field that's already there keeps its place, and a new one goes last.
@@ -179,10 +202,10 @@ fn from_json(node: json.Node) -> Value {
     :number(text) =>
       :number(Number.parse(text) else fail BadRecord { reason: "a number has too many digits" })
     :text(text) => text_value(text)
-    :list(items) => :list(Frozen.of(items.map(item => from_json(item))))
+    :list(items) => :list(Frozen.of(items.map(item => from_json(item).indexed())))
     :object(members) => :record(Record.of(members.map(member => Field {
       name: member.name,
-      value: from_json(member.value),
+      value: from_json(member.value).indexed(),
     })))
     :missing | :raw => panic("the whole document was parsed")
   }

@@ -61,3 +61,13 @@ test "setting a record's fields together is the same as one at a time" (
   for field in added.fields.value { set_field(edit one_by_one, field.name, field.value) }
   expect together == one_by_one
 }
+
+test "a wide record has the same fields once it's indexed" (numbers: List<u8>) {
+  var fields = List<Field>()
+  for at in 0..=max_unindexed_fields { set_field(edit fields, "f{at * 3}", text_value("{at}")) }
+  for number in numbers { set_field(edit fields, "f{number}", :bool(true)) }
+  plain = Record.of(fields)
+  :record(indexed) = Value.record(plain).indexed() else panic("it's no longer a record")
+  expect indexed.index is not none and indexed.fields == plain.fields
+  for number in 0..400 { expect indexed.get("f{number}") == plain.get("f{number}") }
+}
