@@ -141,6 +141,11 @@ and `coalesce(a, b)`.
 - Any other value of the wrong kind, or a division by zero, fails the step. That ends the outputs
   below it, which keep their records so far, and the other outputs carry on.
 
+There's no join, but a large table is quick to look in: `{c0: 0, c1: 1}[k]`,
+`contains(["c0", "c2"], k)`, or `by_id[id]` for an object in the input. A table in the pipeline is
+built just once, unless one of its entries reads the record. `contains` on a list that comes from
+the record still goes through its items one by one.
+
 Every command refuses these two slips, with their line and column, and exit code 2:
 - A bare name in an expression that spells `true` or `false` with any capital letter, as in
   `paid == True`. `it.True`, `it["True"]` and `{True: 1}` name a field, and so does any other bare

@@ -4,13 +4,14 @@ import unicode
 import ./expression { Binary, Expression, Function, Member }
 import ./number { Number }
 import ./ordering
+import ./sorted_values { SortedValues }
 import ./value { Field, Record, Value, set_field, set_fields, text_value }
 
 pub data BadValue { reason: Text }
 
 pub fn evaluate(expression: Expression, record: Record) -> Value {
   match expression {
-    :constant(value) => value
+    :constant(value) | :known(_, value) => value
     :current => :record(record)
     :field(:current, name) => record.get(name)
     :field(owner, name) => look_up(evaluate(owner, record), text_value(name), expression)
@@ -38,7 +39,24 @@ pub fn evaluate(expression: Expression, record: Record) -> Value {
       call(function, arguments.map(argument => evaluate(argument, record)), expression)
     :list(items) => :list(Frozen.of(items.map(item => evaluate(item, record))))
     :record(members) => :record(build_record(members, record))
+    :search(_, items, wanted) => :bool(items.has(evaluate(wanted, record)))
   }
+}
+
+// The same list, record or call, with the work on a table that no record changes already done.
+pub fn prepared(take expression: Expression) -> Expression {
+  if fixed_value(expression) is some(value) { return :known(expression, value.indexed()) }
+  if expression is :call(:contains, [list, wanted]) and fixed_value(list) is some(:list(items)) {
+    return :search(list, SortedValues(items.value), wanted)
+  }
+
+  expression
+}
+
+// An expression that fails has none, so that it still fails only for a record that reaches it.
+fn fixed_value(expression: Expression) -> Value? {
+  if expression.reads_record() { return none }
+  evaluate(expression, Record.of([])) catch _ { return none }
 }
 
 pub fn wrong_kind(expression: Expression, found: Value, wanted: Str) -> BadValue {
@@ -146,13 +164,24 @@ fn bad_places(whole: Expression) -> BadValue {
 }
 
 fn build_record(members: [Member], record: Record) -> Record {
-  var fields = List<Field>()
+  var fields = List<Field>(), has_spread = false
   for member in members {
     match member {
-      :named(named) => set_field(edit fields, named.name, evaluate(named.value, record).indexed())
+      :named(named) => {
+        // The names that are written all differ, so only `**` can have brought this one in.
+        value = evaluate(named.value, record).indexed()
+        if has_spread {
+          set_field(edit fields, named.name, value)
+        } else {
+          fields.push(Field { name: named.name, value })
+        }
+      }
       :spread(inner) => match evaluate(inner, record) {
         :null => {}
-        :record(other) => set_fields(edit fields, other)
+        :record(other) => {
+          set_fields(edit fields, other)
+          has_spread = true
+        }
         other => fail wrong_kind(inner, other, "a record")
       }
     }

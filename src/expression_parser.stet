@@ -1,6 +1,7 @@
 // Reads expressions, by recursive descent.
 import json
 import scan { Scanner }
+import ./evaluate { prepared }
 import ./expression { Binary, Expression, Function, Level, Member, Named, name_bytes }
 import ./number { Number }
 import ./value { text_value }
@@ -114,9 +115,9 @@ fn parse_atom(edit input: Scanner) -> Expression {
     return inner
   }
 
-  if input.eat_token("[") { return :list(parse_list(edit input, "]")) }
+  if input.eat_token("[") { return prepared(:list(parse_list(edit input, "]"))) }
   match input.skip_to_token() {
-    some('{') => :record(parse_members(edit input))
+    some('{') => prepared(:record(parse_members(edit input)))
     some('"') => :constant(text_value(parse_text(edit input)))
     some('0'..='9') => :constant(:number(parse_number(edit input)))
     else => parse_word(edit input)
@@ -160,7 +161,7 @@ fn parse_word(edit input: Scanner) -> Expression {
     fail input.error_at(start, "{word} takes {function.arity.with_noun("argument", "arguments")}")
   }
 
-  :call(function, arguments)
+  prepared(:call(function, arguments))
 }
 
 fn parse_number(edit input: Scanner) -> Number {
@@ -195,10 +196,13 @@ fn parse_members(edit input: Scanner) -> List<Member> {
 }
 
 pub fn check_names_differ(names: [Text], input: Scanner, start: Size) {
-  for at, name in names {
-    if names[..at].has(name) {
+  var seen = Set<Text>()
+  for name in names {
+    if seen.has(name) {
       fail input.error_at(start, "two fields are named \"{name}\"")
     }
+
+    seen.add(name)
   }
 }
 

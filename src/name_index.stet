@@ -7,6 +7,8 @@ import ./value { Field }
 // chain ends at the number of fields. Names that all share a bucket just make it a plain search.
 pub type NameIndex { first: List<u32>, next: List<u32> }
 
+pub NameIndex is Equal
+
 fn bucket_of(name: Str, buckets: Size) -> Size {
   require buckets > 0
 
