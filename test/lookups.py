@@ -54,14 +54,17 @@ def cpu_seconds_so_far():
     return usage.ru_utime + usage.ru_stime
 
 
-def seconds_for(step, entry, size):
+def write_input(size):
     """Half of the keys are in the table, and they come in rising order."""
     keys = [at * 2 * size // LOOKUPS for at in range(LOOKUPS)]
     record = {"keys": [{"at": at, "n": n, "k": f"c{n}"} for at, n in enumerate(keys)]}
     table = {f"c{n}": n for n in range(size)}
     record.update(table, by_id=table, inner={"tables": [table]})
-    with open("case.jsonl", "w") as file:
+    with open(f"{size}.jsonl", "w") as file:
         json.dump(record, file)
+
+
+def seconds_for(step, entry, size):
     with open("case.pipe", "w") as file:
         file.write(f"""
             source s output a = s
@@ -70,12 +73,14 @@ def seconds_for(step, entry, size):
               | {step.replace("%s", listed(entry, size))}
               | group {{found: count(), most: max(n)}}""")
     before = cpu_seconds_so_far()
-    command = [os.environ["PROGRAM"], "run", "case.pipe", "case.jsonl"]
+    command = [os.environ["PROGRAM"], "run", "case.pipe", f"{size}.jsonl"]
     printed = subprocess.run(command, stdout=subprocess.PIPE, check=True, timeout=60).stdout
     assert json.loads(printed) == {"found": LOOKUPS // 2, "most": size - 1}, printed
     return cpu_seconds_so_far() - before
 
 
+write_input(SMALL)
+write_input(LARGE)
 cases = [(f"filter {condition}", entry) for condition, entry in CONDITIONS]
 cases += [(step % "contains([%s], k)", '"c#"') for step in STEPS]
 for step, entry in cases:
