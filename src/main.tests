@@ -843,3 +843,14 @@ test "a table of 500 codes is looked up for each of many records" with scenarios
       == CommandResult { stdout: `{"all":240000,"found":200000,"total":49900000}` + "\n" }
   })
 }
+
+test "a second --output is refused, and doesn't drop the first" with scenarios {
+  with_tool(() => {
+    scenarios.write_file("p.pipe", "source s\noutput a = s\noutput b = s | limit 1\n")
+    scenarios.write_file("out/a.jsonl", "old\n")
+    expect_refusal(
+      "run p.pipe -o a --output b --into out",
+      "fuse: --output was given twice (see --help)",
+    )
+  })
+}
