@@ -25,6 +25,8 @@ Several outputs each get a `# name` line, and **are held in memory until the run
 about ten times their size as JSON. `--into` writes them to files instead, and doesn't hold them.
 `compare` also holds the input, and every plain list.
 
+`--output`, `--into` and `--first` may each be given only once.
+
 Records are JSON Lines, from a file or standard input. The exit code is 1 if a step failed on a
 record, 2 for a mistake in the command, the pipeline or the records, or if reading or writing
 failed, and 3 if the versions differ.

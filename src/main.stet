@@ -61,7 +61,7 @@ const versions_differ: u8 = 3
 data Refusal { message: Text }
 
 fn main() -> u8 {
-  command = cli.read<Command>("fuse") catch e { return cli.report(e) }
+  command = cli.read<Command>("fuse", reject_repeats: true) catch e { return cli.report(e) }
   execute(command) catch failure {
     io.print_error(match failure {
       Refusal(refusal) => refusal.message

@@ -854,3 +854,22 @@ test "a second --output is refused, and doesn't drop the first" with scenarios {
     )
   })
 }
+
+test "no option can be given twice, in any spelling, even with the same value" with scenarios {
+  options: List<(Str, List<Str>)> = [
+    ("--output", ["-o s", "-oratio", "--output ratio", "--output=s"]),
+    ("--into", ["--into out", "--into=new"]),
+    ("--first", ["--first 1", "--first=0"]),
+  ]
+  (name, spellings) = each(options)
+  with_tool(
+    () => for first in spellings {
+      for second in spellings {
+        expect_refusal(
+          "run {first} ratio.pipe {second}",
+          "fuse: {name} was given twice (see --help)",
+        )
+      }
+    }
+  )
+}
