@@ -873,3 +873,20 @@ test "no option can be given twice, in any spelling, even with the same value" w
     }
   )
 }
+
+test "--first leaves a page whole if a skip after its limit allows no more" with scenarios {
+  pipeline = """
+    output page = s | limit 20 | skip 17
+    output longer = s | limit 20 | skip 16
+    output mixed = s | limit 20 | skip 10 | sort by n desc | map \{n} | skip 7
+    output spread = s | limit 20 | map \{n, xs: [1, 2]} | flatten xs | skip 17
+    """
+  lines = List.filled_by(30, at => "\{\"n\":{at + 1}}").join(" ")
+  with_tool(() => {
+    expect run_on("run p.pipe --first 3 --into out", pipeline, lines) == CommandResult {
+      stdout: whole("page", 3) + partial("longer", 3) + whole("mixed", 3) + partial("spread", 3),
+    }
+
+    expect text_of("out/page.jsonl") == `{"n":18} {"n":19} {"n":20} `
+  })
+}
