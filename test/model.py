@@ -274,6 +274,8 @@ def allows_more(count, steps):
     for kind, *parts in reversed(steps):
         if kind == "flatten":
             return True
+        if kind == "skip" and count > 0:  # --first 0 doesn't read the records to be skipped.
+            count += parts[0]
         if kind == "limit" and parts[0] <= count:
             return False
         if kind == "group" and not parts[0]:
