@@ -53,7 +53,10 @@
   - An output that gets to the N of `--first` stays partial, with `"complete":false` and no message,
     and doesn't change the exit code. That's so even if it happens to have just N records, since the
     run doesn't look for another. But one whose own steps allow no more than N, by a `limit` or a
-    `group` with no `by`, and no `flatten` after that, is written as it is without `--first`.
+    `group` with no `by`, less any `skip` after that and with no `flatten` after it, is written as
+    it is without `--first`.
+  - `--first 0` leaves an output partial even if a `skip` takes all its records, as in
+    `limit 5 | skip 5`. A full run could still fail on those records, and they aren't read.
   - The files get their names only once all of them are on the disk. So a failed write replaces no
     `NAME.jsonl`, and leaves the partial files. A kill or a failure among the renames can leave some
     outputs new and some old.

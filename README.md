@@ -47,7 +47,7 @@ N is a whole number, 0 or more. The option goes with `--output` and `--into`, bu
 output replaces its file**. With `--into`, one that gets to N records may have more, so it's left in
 `NAME.jsonl.partial`, with `"complete":false` in the summary. That's no failure, and doesn't change
 the exit code. An output with fewer is written as usual, and so is one whose own steps allow no more
-than N, as when it ends in `limit N`.
+than N, as when it ends in `limit N`, or in `limit 20 | skip 17` for an N of 3.
 
 ## A file for each output
 

@@ -890,3 +890,11 @@ test "--first leaves a page whole if a skip after its limit allows no more" with
     expect text_of("out/page.jsonl") == `{"n":18} {"n":19} {"n":20} `
   })
 }
+
+test "--first 0 doesn't wait for the records that a skip would take" with scenarios {
+  with_tool(() => {
+    scenarios.write_file("p.pipe", "source s output a = s | limit 5 | skip {each(5, 6)}")
+    silent = scenarios.start_command("run p.pipe --first 0 --into out")
+    expect silent.wait_for_exit(1s) == 0 and silent.stdout() == partial("a", 0)
+  })
+}

@@ -88,7 +88,8 @@ pub spec fn Pipeline.is_limited(
     and steps[output.stream - 1].input == real.stream
 }
 
-// A count that the stream can't pass, whatever the source has, if its steps give one.
+// A count that the stream can't pass, whatever the source has, if its steps give one. Nothing can
+// cut the stream short once it has that many records.
 pub fn Pipeline.most_records(self, stream: StreamId) -> Size? {
   require stream <= @steps.size
   claim every streams: List<Stream> {
@@ -101,8 +102,14 @@ pub fn Pipeline.most_records(self, stream: StreamId) -> Size? {
   match written.step {
     :limit(count) => min(count, before else count)
     :group(grouping) => if grouping.keys.is_empty() { 1 } else { before }
+    :skip(count) => {
+      most = try before
+
+      // If it skips them all, it still reads them and may be cut short, which 0 would rule out.
+      if count < most { most - count } else { min(most, 1) }
+    }
     :flatten(_) => none
-    :filter(_) | :map(_) | :skip(_) | :running(_) | :sort(_) => before
+    :filter(_) | :map(_) | :running(_) | :sort(_) => before
   }
 }
 
