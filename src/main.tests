@@ -898,3 +898,15 @@ test "--first 0 doesn't wait for the records that a skip would take" with scenar
     expect silent.wait_for_exit(1s) == 0 and silent.stdout() == partial("a", 0)
   })
 }
+
+test "a folder is refused as RECORDS, even if no record is needed" with scenarios {
+  with_tool(() => {
+    scenarios.write_file("data/in.jsonl", "\{\"n\":1}\n")
+    scenarios.write_file("p.pipe", "source s\noutput a = s\noutput b = s | limit 1\n")
+    expect_refusal("run p.pipe data --first 0", "fuse: data: it's a folder")
+
+    scenarios.write_file("out/a.jsonl", "old\n")
+    scenarios.write_file("p.pipe", "source s\noutput a = s | limit 0\n")
+    expect_refusal("run p.pipe data --into out", "fuse: data: it's a folder")
+  })
+}
