@@ -910,3 +910,27 @@ test "a folder is refused as RECORDS, even if no record is needed" with scenario
     expect_refusal("run p.pipe data --into out", "fuse: data: it's a folder")
   })
 }
+
+test "whether RECORDS is refused doesn't depend on how much of it is needed" with scenarios {
+  (path, reason) = each(
+    ("data", "it's a folder"),
+    ("data/", "it's a folder"),
+    (".", "it's a folder"),
+    ("link", "it's a folder"),
+    ("absent", "no such file or folder"),
+  )
+  with_tool(() => {
+    scenarios.write_file("data/in.jsonl", "\{}\n")
+    scenarios.write_file("out/a.jsonl", "old\n")
+    scenarios.main_host().run_function(() => file_details.make_symlink("data", "link"))
+    for outputs in ["a = s", "a = s | limit 0", "a = s | sort by n | limit 0  output s"] {
+      scenarios.write_file("p.pipe", "source s output {outputs}")
+      expect_refusal("compare p.pipe {path}", "fuse: {path}: {reason}")
+      for options in ["", " --first 0", " --first 1", " -o a"] {
+        for into in ["", " --into out", " --into new"] {
+          expect_refusal("run p.pipe {path}{options}{into}", "fuse: {path}: {reason}")
+        }
+      }
+    }
+  })
+}

@@ -29,6 +29,7 @@ diff -x '*.partial' before made/tables
 
 # Standard input that can't be read at all makes no folder.
 expect_error "fuse: standard input: it's a folder" "$PROGRAM" run few.pipe --into new < .
+expect_error "fuse: standard input: it's a folder" "$PROGRAM" run few.pipe --first 0 --into new < .
 test ! -e new
 
 # A write fails, whether the output keeps growing or has just a few records.

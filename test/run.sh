@@ -29,6 +29,11 @@ test "$status" = 2
 test ! -s out
 echo "fuse: .: it's a folder" | diff - errors
 
+# But --first 0 doesn't wait for a pipe, even one that has no writer yet.
+mkfifo silent.fifo
+timeout 60 "$PROGRAM" run unlimited.pipe silent.fifo --first 0 > out
+printf '%s\n' '# first' '# later' | diff - out
+
 "$PROGRAM" --help | grep -q usage
 "$PROGRAM" --help | grep -q -e --first
 "$PROGRAM" run --help | grep -q -e '--first N'
