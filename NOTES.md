@@ -44,7 +44,8 @@
 - For a bad line, `run` gives its number and what's wrong, once, and then names each output that was
   cut short, with its count of records. One that a step had already failed keeps that reason.
 - A read that fails partway ends the source as a bad line does. Input that can't be read at all,
-  such as a folder, is refused with no output.
+  such as a folder, is refused with no output. A folder is refused even if no record is needed,
+  and as standard input too.
 - `run` finds that its reader has gone when it next prints, and then ends as SIGPIPE makes it, with
   141 in a shell. It finds that a write failed, as on a full disk, within 1,000 records.
 - `--first N` acts as a `limit N` at the end of each output, so stopping there is no failure, and

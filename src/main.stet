@@ -3,6 +3,7 @@ import cli
 import io
 import json
 import scan
+import system
 import ./compare { Comparison }
 import ./evaluate
 import ./explain
@@ -138,10 +139,14 @@ spec fn RecordReader.may_hold(self, source: Flow) -> Bool {
 }
 
 fn RecordReader.new(file: cli.File?) -> RecordReader {
-  RecordReader {
+  var source = RecordReader {
     reader: io.reader_or_stdin(file?.path()),
     name: file?.text() else "standard input",
   }
+
+  // A folder opens like a file and only fails when it's read, which a run might never need to do.
+  if kind_of(file) == :folder { source.check_readable() }
+  source
 }
 
 // Waits for the start of the input, and fails if it can't be read at all.
@@ -151,14 +156,14 @@ fn RecordReader.check_readable(edit self) {
 }
 
 // Standard input is described by its name in /dev, where the system allows that.
-fn is_pipe(file: cli.File?) -> Bool {
+fn kind_of(file: cli.File?) -> system.FileKind? {
   path: Path = file?.path() else "/dev/stdin"
   found = io.stat(path) catch io.Error { reason: :denied, .. } { none }
-  found?.kind == :pipe
+  found?.kind
 }
 
 // Returns none once the source ends, which a bad line or a failed read makes it do early. It only
-// fails if the input can't be read at all, as when it's a folder.
+// fails if the input can't be read at all.
 fn RecordReader.next(edit self) -> Record? {
   proved require not @has_ended
   claim if succeeds {
@@ -288,7 +293,7 @@ fn run_into(
 
   // Input that can't be read is refused before any file changes. A pipe can always be read, but may
   // be silent for hours, and the run has to keep others out of its folder meanwhile.
-  if Machine(pipeline).wants_more() and not is_pipe(records) { source.check_readable() }
+  if Machine(pipeline).wants_more() and kind_of(records) != :pipe { source.check_readable() }
 
   var inputs: List<cli.File> = [pipeline_file]
   if records is some(file) { inputs.push(file) }

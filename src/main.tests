@@ -427,8 +427,10 @@ test "what run refuses makes no folder and changes no file" with scenarios {
 
 test "--into doesn't read a source that no output needs" with scenarios {
   with_tool(() => {
-    expect run_on("run p.pipe . --into out", "output a = s | limit 0", "")
-      == CommandResult { stdout: whole("a", 0) }
+    scenarios.write_file("p.pipe", "source s output a = s | limit 0")
+    silent = scenarios.start_command("run p.pipe --into out")
+    expect silent.wait_for_exit(1s) == 0
+    expect silent.stdout() == whole("a", 0) and silent.stderr() == ""
   })
 }
 
