@@ -44,6 +44,7 @@ pub fn SortBuffer.records(self) -> List<Record> {
   order = @positions_in_order()
   spec records = order.map(at => @rows[at].record)
   prove is_gathered(records, @added(), order)
+  prove is_permutation(records, @added())
   proof if comparisons_finish(@keys, @added()) {
     keeps_ties_by_indexes(records, @added(), order, (a, b) => sorts_before(@keys, a, b))
   }

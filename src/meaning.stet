@@ -4,7 +4,7 @@
 import ./buffers { Groups }
 import ./operator { Copies, Effect, Fault, Operator, Stream }
 import ./pipeline { Pipeline, Step }
-import ./value { Record, Value }
+import ./value { Record, Value, empty_record }
 
 // A Stream of any length.
 pub spec data Flow { records: List<Record>, fault: Fault? }
@@ -81,7 +81,7 @@ pub spec fn held_by(operator: Operator) -> [Record] {
 }
 
 pub spec fn records_of(groups: Groups) -> [Record] {
-  range_list(0, groups.count()).map(at => grouped(groups, at) else Record { fields: Frozen.of([]) })
+  range_list(0, groups.count()).map(at => grouped(groups, at) else empty_record())
 }
 
 // These let a spec function call the code. To a proof, each is none only if the call doesn't

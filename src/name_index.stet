@@ -15,12 +15,35 @@ fn bucket_of(name: Str, buckets: Size) -> Size {
   Int(fnv.hash_32(name.bytes)) % buckets
 }
 
+// Whether a chain that gets to `link` hasn't missed a field of its bucket from `start` on.
+spec fn is_next(link: Int, fields: [Field], bucket: Int, start: Int) -> Bool {
+  start <= link <= fields.size
+    and (link == fields.size or bucket_of(fields[link].name, fields.size) == bucket)
+    and every at in start..link { bucket_of(fields[at].name, fields.size) != bucket }
+}
+
+pub spec fn NameIndex.is_of(self, fields: [Field]) -> Bool {
+  fields.size > 0
+    and @first.size == fields.size
+    and @next.size == fields.size
+    and (every bucket, link in @first { is_next(link, fields, bucket, 0) })
+    and every at, link in @next {
+      is_next(link, fields, bucket_of(fields[at].name, fields.size), at + 1)
+    }
+}
+
 pub fn NameIndex.new(fields: [Field]) -> NameIndex {
   require fields.size > 0
+  claim result.is_of(fields)
 
   end = u32(fields.size)
   var first = List.filled(fields.size, end), next = List.filled(fields.size, end)
   for at in reverse 0..fields.size {
+    invariant every bucket, link in first { is_next(link, fields, bucket, at) }
+    invariant every done in at..fields.size {
+      is_next(next[done], fields, bucket_of(fields[done].name, fields.size), done + 1)
+    }
+
     bucket = bucket_of(fields[at].name, fields.size)
     next[at] = first[bucket]
     first[bucket] = u32(at)
@@ -29,10 +52,17 @@ pub fn NameIndex.new(fields: [Field]) -> NameIndex {
   NameIndex { first, next }
 }
 
-// `fields` are those that the index was made from.
 pub fn NameIndex.find(self, fields: [Field], name: Str) -> Size? {
-  var at = Int(@first[bucket_of(name, fields.size)])
+  proved require @is_of(fields)
+  claim result == fields.find_where(field => field.name == name)
+
+  bucket = bucket_of(name, fields.size)
+  var at = Int(@first[bucket])
   while at < fields.size {
+    invariant 0 <= at <= fields.size
+    invariant at == fields.size or bucket_of(fields[at].name, fields.size) == bucket
+    invariant every earlier in 0..at { fields[earlier].name != name }
+
     if fields[at].name == name { return at }
     at = Int(@next[at])
   }

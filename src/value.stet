@@ -19,7 +19,12 @@ pub fn text_value(take text: Text) -> Value { :text(Frozen.of(text)) }
 pub data Field { name: Text, value: Value }
 
 // Copies of a record share its fields, so handing one to several branches is cheap.
-pub data Record { fields: Frozen<List<Field>>, index: Frozen<NameIndex>? = none }
+pub type Record { pub readonly fields: Frozen<List<Field>>, index: Frozen<NameIndex>? = none }
+  claim if @index is some(index) { index.value.is_of(@fields.value) }
+
+pub Record is Equal
+
+pub spec fn empty_record() -> Record { Record { fields: Frozen.of([]) } }
 
 pub fn Record.of(take fields: List<Field>) -> Record { Record { fields: Frozen.of(fields) } }
 
@@ -29,6 +34,12 @@ const max_unindexed_fields = 128
 // The same value, ready for many lookups if it's a wide record. That's worth it for a value inside
 // a record, which all the copies from a flatten share, but not for each record of a stream.
 pub fn Value.indexed(take self) -> Value {
+  claim if (old self) is :record(plain) {
+    result is :record(record) and record.fields == plain.fields
+  } else {
+    result == old self
+  }
+
   if self is :record(record)
       and record.index is none
       and record.fields.value.size > max_unindexed_fields {
@@ -43,6 +54,8 @@ pub fn Value.indexed(take self) -> Value {
 
 // A field that's missing is null.
 pub fn Record.get(self, name: Str) -> Value {
+  claim result == (field_in(@fields.value, name) else :null)
+
   found = match @index {
     some(index) => index.find(@fields.value, name)
     none => @fields.value.find_where(field => field.name == name)
