@@ -40,9 +40,6 @@ pub fn NameIndex.new(fields: [Field]) -> NameIndex {
   var first = List.filled(fields.size, end), next = List.filled(fields.size, end)
   for at in reverse 0..fields.size {
     invariant every bucket, link in first { is_next(link, fields, bucket, at) }
-    invariant every done in at..fields.size {
-      is_next(next[done], fields, bucket_of(fields[done].name, fields.size), done + 1)
-    }
 
     bucket = bucket_of(fields[at].name, fields.size)
     next[at] = first[bucket]
@@ -59,7 +56,6 @@ pub fn NameIndex.find(self, fields: [Field], name: Str) -> Size? {
   bucket = bucket_of(name, fields.size)
   var at = Int(@first[bucket])
   while at < fields.size {
-    invariant 0 <= at <= fields.size
     invariant at == fields.size or bucket_of(fields[at].name, fields.size) == bucket
     invariant every earlier in 0..at { fields[earlier].name != name }
 

@@ -19,13 +19,12 @@ pub fn SortedValues.new(values: [Value]) -> SortedValues {
   claim is_permutation(result.items.value, values)
   claim if comparisons_finish(values) { result.is_in_order() }
 
+  // The order of values is one that a sort can use.
   prove every a: Value, b: Value, c: Value {
     not (order(a, b) < 0 and order(b, a) < 0)
       and if order(a, c) < 0 { order(a, b) < 0 or order(b, c) < 0 }
   } by {
     ordering.order_reverses(a, b)
-    ordering.order_reverses(b, c)
-    ordering.order_reverses(a, c)
     ordering.order_carries_over(c, b, a)
   }
 
@@ -35,6 +34,7 @@ pub fn SortedValues.new(values: [Value]) -> SortedValues {
   SortedValues { items: Frozen.of(items) }
 }
 
+// Whether any item is `==` to this value.
 pub fn SortedValues.has(self, wanted: Value) -> Bool {
   spec can_search = @is_in_order() and every item in @items.value { item.compare(wanted) returns _ }
   claim if can_search {
@@ -43,13 +43,12 @@ pub fn SortedValues.has(self, wanted: Value) -> Bool {
 
   items = @items.value
   at = items.partition_point(item => item.compare(wanted) < 0)
+
+  // If any item is `==` to it, so is the first that doesn't sort before it.
   prove every other, item in items {
     if can_search and order(item, wanted) == 0 { at <= other and order(items[at], wanted) == 0 }
   } by {
-    if at > 0 {
-      ordering.order_reverses(item, items[at - 1])
-      ordering.order_carries_over(item, items[at - 1], wanted)
-    }
+    if at > 0 { ordering.order_carries_over(item, items[at - 1], wanted) }
 
     if at < items.size {
       ordering.order_reverses(item, items[at])
