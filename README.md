@@ -25,7 +25,7 @@ Several outputs each get a `# name` line, and **are held in memory until the run
 about ten times their size as JSON. `--into` writes them to files instead, and doesn't hold them.
 `compare` also holds the input, and every plain list.
 
-`--output`, `--into` and `--first` may each be given only once.
+A run that gives `--output`, `--into` or `--first` more than once is refused.
 
 Records are JSON Lines, from a file or standard input. The exit code is 1 if a step failed on a
 record, 2 for a mistake in the command, the pipeline or the records, or if reading or writing
@@ -210,6 +210,14 @@ them:
   compare exactly. Where the values are records, as in `group by address`, it's only tested that
   they're compared by all their fields, in order of name.
 
+**Searching a table is proved to give the same answer at any size** (`Record.get` and
+src/sorted_values.stet):
+- A record gives the field of the name that's asked for, or null if it has none, with an index or
+  without.
+- The sorted copy of a list has the same items, and searching it finds a value just when an item is
+  `==` to it. It's only tested that an expression is given the right table, and that building one
+  just once changes no answer or failure.
+
 **Only tested:**
 - What expressions come to, including `<` and `>`, and the order of the fields after `running` or
   `group`. test/against_model.py runs 1,500 random pipelines against a separate model in Python,
@@ -229,11 +237,14 @@ them:
   src/main.tests tries the refusals, and a kill, a power cut, a failing disk or a second run at the
   file operations of a small run. test/into.sh tries endless sources and a kill on a real disk.
 - That `--first` stops the reading (test/run.sh), holds no more records (test/memory.py), refuses
-  a bad N, and still replaces the file of an output whose own steps allow no more than N.
-  test/against_model.py runs all its pipelines with it too, alone and with each other option.
+  a bad N, and still replaces the file of an output whose own steps allow no more than N
+  (src/pipeline.tests). test/against_model.py runs all its pipelines with it too, alone and with
+  each other option.
 - That ready records appear before `run` waits for input, and that it ends when its reader goes or
   the disk is full. test/streaming.py gives 300 random pipelines their input a line at a time.
 - That a very long text or a very wide record takes seconds, in test/large.sh.
+- That a lookup takes about as long in a table of 50,000 as in one of 10, in test/lookups.py.
+- That the two slips, a repeated option and a folder as input are refused.
 - That limits stop work early, the explanations, and `compare`'s report and exit code.
 - Parsing, reading and printing records, which lines are bad, the wording of failures, and the exit
   code for a command that's refused.
