@@ -166,7 +166,7 @@ or of how much is held. Every rule below leaves out these parts, which are only 
   of `--into`, and the loops that `compile` prints.
 
 **Fusing is proved to change nothing** (src/guarantees.stet, and the claims of `machine.run`,
-`fuse.fuse`, `main.run`, `main.run_while_reading` and src/printer.stet):
+`fuse.fuse`, `main.run`, src/reading_loop.stet and src/printer.stet):
 - Each output of the fused version has the same records as the plain one, in the same order, and
   the same failure if there is one.
 - That holds for `run` too. When it stops reading early, the rest of the input couldn't have changed

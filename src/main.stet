@@ -3,22 +3,22 @@ import cli
 import io
 import json
 import scan
-import system
 import ./compare { Comparison }
-import ./evaluate
 import ./explain
+import ./faults { bad_input, is_exit_code, versions_differ }
 import ./fuse
 import ./listing
-import ./machine { Machine, Work }
-import ./meaning { Flow }
-import ./operator { Ending, Fault, Stream }
+import ./machine { Machine }
+import ./operator { Ending, Stream }
 import ./output_files { Clash, OutputFiles }
 import ./parser
-import ./pipeline { Output, Pipeline, StreamId }
+import ./pipeline { Output, Pipeline }
 import ./plain
 import ./printer { Printer }
-import ./sink { Lists, Sink }
-import ./value { BadRecord, Record }
+import ./reading_loop { run_while_reading }
+import ./record_reader { RecordReader }
+import ./sink { Lists }
+import ./value { Record }
 
 // Fuses the steps of a pipeline into a few loops. Records are JSON Lines, and come from standard
 // input if no file is named.
@@ -54,10 +54,6 @@ RunOptions is cli.Cli {
   output as "-o --output NAME", into as "--into FOLDER", first as "--first N"
 }
 
-const step_failed: u8 = 1
-const bad_input: u8 = 2
-const versions_differ: u8 = 3
-
 // A mistake in what the user gave, which ends the command.
 data Refusal { message: Text }
 
@@ -67,14 +63,12 @@ fn main() -> u8 {
     io.print_error(match failure {
       Refusal(refusal) => refusal.message
       Clash(clash) => "fuse: {clash.message()}"
-      io.Error(error) => message_for(error)
+      io.Error(error) => faults.message_for(error)
     })
 
     bad_input
   }
 }
-
-fn message_for(error: io.Error) -> Text { "fuse: {error.unquoted()}" }
 
 // A run gets the pipeline that was read, and it's cut down only as the options ask.
 spec fn was_asked_for(given: Pipeline, command: Command) -> Bool {
@@ -119,89 +113,6 @@ fn only_output(pipeline: Pipeline, name: Str) -> Pipeline {
   }
 }
 
-type RecordReader {
-  reader: io.Reader,
-  name: Text,
-  line_number: Int = 0,
-  is_readable: Bool = false,
-  fault: Fault? = none,
-  given: ProofOnly<List<Record>> = proof_only([]),
-  has_ended: ProofOnly<Bool> = proof_only(false),
-}
-
-// Whether this could be the whole source, as far as it has been read.
-spec fn RecordReader.may_hold(self, source: Flow) -> Bool {
-  if @has_ended {
-    source == Flow { records: @given, fault: @fault }
-  } else {
-    @given.is_prefix_of(source.records)
-  }
-}
-
-fn RecordReader.new(file: cli.File?) -> RecordReader {
-  var source = RecordReader {
-    reader: io.reader_or_stdin(file?.path()),
-    name: file?.text() else "standard input",
-  }
-
-  // A folder opens like a file and only fails when it's read, which a run might never need to do.
-  if kind_of(file) == :folder { source.check_readable() }
-  source
-}
-
-// Waits for the start of the input, and fails if it can't be read at all.
-fn RecordReader.check_readable(edit self) {
-  _ = @reader.fill(1)
-  @is_readable = true
-}
-
-// Standard input is described by its name in /dev, where the system allows that.
-fn kind_of(file: cli.File?) -> system.FileKind? {
-  path: Path = file?.path() else "/dev/stdin"
-  found = io.stat(path) catch io.Error { reason: :denied, .. } { none }
-  found?.kind
-}
-
-// Returns none once the source ends, which a bad line or a failed read makes it do early. It only
-// fails if the input can't be read at all.
-fn RecordReader.next(edit self) -> Record? {
-  proved require not @has_ended
-  claim if succeeds {
-    @has_ended == (result is none)
-      and @given == if result is some(record) { old @given + [record] } else { old @given }
-  }
-
-  claim if succeeds and RecordReader.read_record failed _ {
-    result is none and @fault is some(:source(_))
-  }
-
-  record = @read_record() catch failure {
-    @fault = :source(match failure {
-      BadRecord(bad) => "{@name}:{@line_number}: {bad.reason}"
-      io.Error(error) => if @is_readable { message_for(error) } else { fail error }
-    })
-
-    none
-  }
-
-  @has_ended = proof_only(record is none)
-  @given = proof_only(if record is some(found) { @given + [found] } else { @given })
-  record
-}
-
-// Whether a whole line that isn't blank has already arrived, so that `next` won't have to read.
-fn RecordReader.has_line_ready(self) -> Bool { @reader.buffered().trim_start().has('\n') }
-
-fn RecordReader.read_record(edit self) -> Record? {
-  while @reader.read_line() is some(line) {
-    @line_number += 1
-    @is_readable = true
-    if not line.trim().is_empty() { return Record.parse(line) }
-  }
-
-  none
-}
-
 fn compile(pipeline: Pipeline) -> u8 {
   body = fuse.fuse(pipeline)
   io.with_stdout(add => {
@@ -223,7 +134,7 @@ fn compare_versions(pipeline: Pipeline, file: cli.File?) -> u8 {
   comparison = Comparison { pipeline, plain: streams, fused }
   io.with_stdout(add => add(comparison.report()))
   if not comparison.agrees() { return versions_differ }
-  report_faults(pipeline.outputs, endings_of(fused.outputs))
+  faults.report(pipeline.outputs, endings_of(fused.outputs))
 }
 
 fn run(pipeline: Pipeline, file: cli.File?) -> u8 {
@@ -251,14 +162,14 @@ fn run(pipeline: Pipeline, file: cli.File?) -> u8 {
     var lone = Printer()
     _ = run_while_reading(pipeline, edit source, edit lone)
     printer.flush()
-    return report_faults(pipeline.outputs, [lone.ending])
+    return faults.report(pipeline.outputs, [lone.ending])
   }
 
   // Each output is printed whole under its name, so these have to be held.
   var lists = Lists(pipeline.outputs.size)
   _ = run_while_reading(pipeline, edit source, edit lists)
   print_outputs(pipeline.outputs, lists.streams)
-  report_faults(pipeline.outputs, endings_of(lists.streams))
+  faults.report(pipeline.outputs, endings_of(lists.streams))
 }
 
 fn run_into(
@@ -293,7 +204,9 @@ fn run_into(
 
   // Input that can't be read is refused before any file changes. A pipe can always be read, but may
   // be silent for hours, and the run has to keep others out of its folder meanwhile.
-  if Machine(pipeline).wants_more() and kind_of(records) != :pipe { source.check_readable() }
+  if Machine(pipeline).wants_more() and record_reader.kind_of(records) != :pipe {
+    source.check_readable()
+  }
 
   var inputs: List<cli.File> = [pipeline_file]
   if records is some(file) { inputs.push(file) }
@@ -302,39 +215,7 @@ fn run_into(
   endings = files.endings()
   outcomes = files.finish(pipeline.outputs)
   io.with_stdout(add => for outcome in outcomes { add("{json.encode(outcome)}\n") })
-  report_faults(pipeline.outputs, endings)
-}
-
-fn run_while_reading<S: Sink>(pipeline: Pipeline, edit source: RecordReader, edit sink: S) -> Work {
-  proved require source.given.is_empty() and not source.has_ended
-  proved require sink.emitted().flows.size == pipeline.outputs.size and sink.emitted().is_nothing()
-
-  // The outputs are right for the whole input, whatever is in the part that wasn't read.
-  claim every input: Flow {
-    if succeeds and source.may_hold(input) { result.is_right(sink.emitted(), pipeline, input) }
-  }
-
-  // Each step's count, which `is_right` limits, is the number of times that it really ran.
-  claim every id: StreamId {
-    if succeeds {
-      machine.count_for(result.usage, id) == machine.run_step(id).calls.size
-    }
-  }
-
-  claim never uses operator.Operator.accept except [machine.run_step]
-  claim never uses evaluate.evaluate except [machine.run_step]
-
-  var fused = Machine(pipeline)
-  while fused.wants_more() and source.next() is some(record) {
-    invariant fused.pipeline == pipeline and fused.fed == source.given
-    invariant fused.is_on_course(sink.emitted())
-    invariant every id: StreamId { fused.count_for(id) == machine.run_step(id).calls.size }
-
-    fused.feed(record, edit sink)
-    if sink.is_behind() and not source.has_line_ready() { sink.catch_up() }
-  }
-
-  fused.finish(source.fault, edit sink)
+  faults.report(pipeline.outputs, endings)
 }
 
 fn print_outputs(outputs: [Output], streams: [Stream]) {
@@ -347,38 +228,3 @@ fn print_outputs(outputs: [Output], streams: [Stream]) {
 }
 
 fn endings_of(streams: [Stream]) -> List<Ending> { streams.map(stream => stream.ending()) }
-
-// The code is 0 just when no output was cut short, and a bad line outranks a failed step.
-spec fn is_exit_code(code: u8, endings: [Ending]) -> Bool {
-  if any ending in endings { ending.fault is some(:source(_)) } { return code == bad_input }
-  code == if every ending in endings { ending.fault is none } { 0 } else { step_failed }
-}
-
-// Says which outputs were cut short, and returns the exit code.
-fn report_faults(outputs: [Output], endings: [Ending]) -> u8 {
-  claim is_exit_code(result, endings)
-
-  var code: u8 = 0
-  for ending in endings {
-    some(:source(message)) = ending.fault else continue
-    io.print_error(message)
-    code = bad_input
-    break
-  }
-
-  for at, ending in endings {
-    fault = ending.fault else continue
-    count = ending.count.with_noun("record", "records")
-    io.print_error("fuse: {outputs[at].name} stopped after {count}: {explanation_of(fault)}")
-    code = max(code, step_failed)
-  }
-
-  code
-}
-
-fn explanation_of(fault: Fault) -> Text {
-  match fault {
-    :step(reason, record) => "{reason}\n  in the record {record.json()}"
-    :source(_) => "the source was cut short"
-  }
-}
