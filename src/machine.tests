@@ -92,6 +92,17 @@ test "both versions agree, and no fused step is given more records" (
   }
 }
 
+test "a pipeline needs records just when a run of it reads one" (definitions: List<Definition>) {
+  pipeline = pipeline_of(definitions.first_items(6))
+  expect pipeline.needs_records() == (run(pipeline, numbered(1)).records_read == 1)
+}
+
+test "a limit of 0 blocks the source, whatever comes before or after it" {
+  (before, after) = (each(SampleStep.all), each(SampleStep.all))
+  pipeline = parser.parse("source s output a = s | {before.text} | limit 0 | {after.text}")
+  expect not pipeline.needs_records() and not Machine(pipeline).wants_more()
+}
+
 test "with_first gives the start of each output, and says where it may have stopped one" (
   definitions: List<Definition>,
   numbers: List<u8>,

@@ -8,7 +8,7 @@ import ./explain
 import ./faults { bad_input, is_exit_code, versions_differ }
 import ./fuse
 import ./listing
-import ./machine { Machine }
+import ./machine
 import ./operator { Ending, Stream }
 import ./output_files { Clash, OutputFiles }
 import ./parser
@@ -200,14 +200,8 @@ fn run_into(
   claim never uses RecordReader.next except [run_while_reading]
   claim never uses io.Folder.rename except [OutputFiles.finish]
 
-  var source = RecordReader(records)
-
-  // Input that can't be read is refused before any file changes. A pipe can always be read, but may
-  // be silent for hours, and the run has to keep others out of its folder meanwhile.
-  if Machine(pipeline).wants_more() and record_reader.kind_of(records) != :pipe {
-    source.check_readable()
-  }
-
+  // Input that can't be read is refused before any file changes.
+  var source = RecordReader(records, refuse_early: pipeline.needs_records())
   var inputs: List<cli.File> = [pipeline_file]
   if records is some(file) { inputs.push(file) }
   var files = OutputFiles.create(folder.path(), pipeline.outputs, inputs)

@@ -37,6 +37,17 @@ pub data Pipeline { source: Text, steps: List<WrittenStep>, outputs: List<Output
   where every at, written in steps { written.input <= at },
     every output in outputs { output.stream <= steps.size }
 
+// Whether the source has to be read, which it doesn't if a `limit 0` blocks each output.
+pub fn Pipeline.needs_records(self) -> Bool {
+  not @outputs.all(output => @is_blocked(output.stream))
+}
+
+fn Pipeline.is_blocked(self, stream: StreamId) -> Bool {
+  if stream == 0 { return false }
+  written = @steps[stream - 1]
+  written.step is :limit(0) or @is_blocked(written.input)
+}
+
 // The same pipeline with just one of its outputs, or none if it has no output of that name.
 pub fn Pipeline.with_only(self, name: Str) -> Pipeline? {
   claim (result is not none) == @outputs.any(output => output.name == name)

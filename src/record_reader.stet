@@ -1,4 +1,6 @@
-// Reads the source's records, one at a time, from a file or standard input.
+// Reads the source's records, one at a time, from a file or standard input. Input that can't be
+// read at all is refused, by failing with its first read's error. Any later trouble is a fault,
+// which just ends the source early.
 import cli
 import io
 import system
@@ -11,7 +13,7 @@ pub type RecordReader {
   reader: io.Reader,
   name: Text,
   line_number: Int = 0,
-  is_readable: Bool = false,
+  has_read: Bool,  // Whether any read has succeeded.
   pub readonly fault: Fault? = none,
   pub readonly given: ProofOnly<List<Record>> = proof_only([]),
   pub readonly has_ended: ProofOnly<Bool> = proof_only(false),
@@ -26,25 +28,24 @@ pub spec fn RecordReader.may_hold(self, source: Flow) -> Bool {
   }
 }
 
-pub fn RecordReader.new(file: cli.File?) -> RecordReader {
-  var source = RecordReader {
-    reader: io.reader_or_stdin(file?.path()),
-    name: file?.text() else "standard input",
+// With `refuse_early`, the first read isn't left to `next`, so that a caller can have unreadable
+// input refused before it changes anything.
+pub fn RecordReader.new(file: cli.File?, refuse_early: Bool = false) -> RecordReader {
+  var reader = io.reader_or_stdin(file?.path())
+  reads_now = match kind_of(file) {
+    // A folder opens like a file and only fails when it's read, which a run might never need to do.
+    some(:folder) => true
+    // A pipe can always be read, but may be silent for hours.
+    some(:pipe) => false
+    else => refuse_early
   }
 
-  // A folder opens like a file and only fails when it's read, which a run might never need to do.
-  if kind_of(file) == :folder { source.check_readable() }
-  source
-}
-
-// Waits for the start of the input, and fails if it can't be read at all.
-pub fn RecordReader.check_readable(edit self) {
-  _ = @reader.fill(1)
-  @is_readable = true
+  if reads_now { _ = reader.fill(1) }
+  RecordReader { reader, name: file?.text() else "standard input", has_read: reads_now }
 }
 
 // Standard input is described by its name in /dev, where the system allows that.
-pub fn kind_of(file: cli.File?) -> system.FileKind? {
+fn kind_of(file: cli.File?) -> system.FileKind? {
   path: Path = file?.path() else "/dev/stdin"
   found = io.stat(path) catch io.Error { reason: :denied, .. } { none }
   found?.kind
@@ -66,7 +67,7 @@ pub fn RecordReader.next(edit self) -> Record? {
   record = @read_record() catch failure {
     @fault = :source(match failure {
       BadRecord(bad) => "{@name}:{@line_number}: {bad.reason}"
-      io.Error(error) => if @is_readable { faults.message_for(error) } else { fail error }
+      io.Error(error) => if @has_read { faults.message_for(error) } else { fail error }
     })
 
     none
@@ -83,7 +84,7 @@ pub fn RecordReader.has_line_ready(self) -> Bool { @reader.buffered().trim_start
 fn RecordReader.read_record(edit self) -> Record? {
   while @reader.read_line() is some(line) {
     @line_number += 1
-    @is_readable = true
+    @has_read = true
     if not line.trim().is_empty() { return Record.parse(line) }
   }
 
