@@ -234,7 +234,7 @@ src/sorted_values.stet):
   share it.
 - That each file of `--into` has its own output's bytes, and what the summary says.
   test/against_model.py checks those, and that other files are left alone, for all its pipelines.
-  src/main.tests tries the refusals, and a kill, a power cut, a failing disk or a second run at the
+  src/refusals.tests tries the refusals, and src/into.tests a kill, a power cut, a failing disk or a second run at the
   file operations of a small run. test/into.sh tries endless sources and a kill on a real disk.
 - That `--first` stops the reading (test/run.sh), holds no more records (test/memory.py), refuses
   a bad N, and still replaces the file of an output whose own steps allow no more than N

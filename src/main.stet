@@ -57,7 +57,7 @@ RunOptions is cli.Cli {
 // A mistake in what the user gave, which ends the command.
 data Refusal { message: Text }
 
-fn main() -> u8 {
+pub fn main() -> u8 {
   command = cli.read<Command>("fuse", reject_repeats: true) catch e { return cli.report(e) }
   execute(command) catch failure {
     io.print_error(match failure {

@@ -1,0 +1,131 @@
+// What steps and expressions come to, from the pipeline's text to the printed records.
+import server/scenarios { CommandResult, run_command }
+import ./scenes { dated_orders, run_on, with_tool }
+
+test "coalesce fails only on a fallback that it needs" with scenarios {
+  lines = [
+    `{"price":5,"total":0,"count":0}`,
+    `{"price":0,"total":1,"count":0}`,
+    `{"price":false,"total":"x","count":1}`,
+    `{"total":5,"count":2}`,
+    `{"price":null,"total":5,"count":0}`,
+    `{"price":7}`,
+  ]
+  pipeline = `output a = s | map {p: coalesce(price, total / count)}`
+  with_tool(() => {
+    expect run_on("run p.pipe", pipeline, lines.join(" ")) == CommandResult {
+      exit_code: 1,
+      stdout: [`{"p":5}`, `{"p":0}`, `{"p":false}`, `{"p":2.5}`, ""].join("\n"),
+      stderr: """
+        fuse: a stopped after 4 records: total / count divides by zero
+          in the record {lines[4]}
+
+        """,
+    }
+  })
+}
+
+test "a total or a rounded number can pass 1,000 digits" with scenarios {
+  nines = "9".repeat(1000)
+  with_tool(() => {
+    expect run_on("run p.pipe", `output a = s | group {t: sum(n)}`, `{"n":9e999} {"n":9e999}`)
+      == CommandResult { stdout: "\{\"t\":18{"0".repeat(999)}}\n" }
+    expect run_on("run p.pipe", `output a = s | map {r: round(n, 0)}`, "\{\"n\":{nines}.5}")
+      == CommandResult { stdout: "\{\"r\":1{"0".repeat(1000)}}\n" }
+  })
+}
+
+test "an inner list is flattened under the name that it's given" with scenarios {
+  pipeline =
+    `output a = s | flatten order.items as item | flatten it.tags | map {items, item, tags}`
+  line = `{"items":"gift","tags":["x"],"order":{"items":[1,2]}}`
+  with_tool(() => {
+    expect run_on("run p.pipe", pipeline, line) == CommandResult {
+      stdout: `{"items":"gift","item":1,"tags":"x"}`
+        + "\n"
+        + `{"items":"gift","item":2,"tags":"x"}`
+        + "\n",
+    }
+  })
+}
+
+test "a field can still be named True, or be sorted by though its name is odd" with scenarios {
+  with_tool(() => {
+    scenarios.write_file(
+      "p.pipe",
+      """
+        source orders
+        output named = orders | sort by it["order date"] desc
+          | map \{FALSE: id, a: it.True, b: it["True"]}
+        output unknown = orders | filter paid == NULL | map \{id}
+        """,
+    )
+    expect run_command("run p.pipe", input: dated_orders) == CommandResult {
+      stdout: """
+        # named
+        \{"FALSE":1,"a":"x","b":"x"}
+        \{"FALSE":3,"a":"y","b":"y"}
+        \{"FALSE":2,"a":null,"b":null}
+        # unknown
+        \{"id":3}
+
+        """,
+    }
+  })
+}
+
+test "a lookup goes by its own record's table, and fails only if it's reached" with scenarios {
+  pipeline = """
+    rows = s | flatten ids as id
+    output own = rows | map \{id, n: by_id[id].n}
+    output picked = s | flatten xs as x
+      | filter contains([1, 2.50, "3", null, \{a: 1, b: 2}], x) | map \{x}
+    output never = rows | filter id == "zz" | map \{r: \{a: 1, b: 1 / 0}[id]}
+    output fails = rows | map \{id} | map \{r: \{a: 1, b: 1 / 0}[id]}
+    """
+  lines = [
+    `{"ids":["a","B","b"],"by_id":{"b":{"n":2},"a":{"n":1}},`
+      + `"xs":[1.0,"1",2.5,3,"3",null,true,{"b":2,"a":1}]}`,
+    `{"ids":["a"],"by_id":{"a":{"n":7}}}`,
+  ]
+  with_tool(() => {
+    expect run_on("run p.pipe", pipeline, lines.join(" ")) == CommandResult {
+      exit_code: 1,
+      stdout: """
+        # own
+        \{"id":"a","n":1}
+        \{"id":"B","n":null}
+        \{"id":"b","n":2}
+        \{"id":"a","n":7}
+        # picked
+        \{"x":1}
+        \{"x":2.5}
+        \{"x":"3"}
+        \{"x":null}
+        \{"x":\{"b":2,"a":1}}
+        # never
+        # fails
+
+        """,
+      stderr: """
+        fuse: fails stopped after 0 records: 1 / 0 divides by zero
+          in the record \{"id":"a"}
+
+        """,
+    }
+  })
+}
+
+test "a table of 500 codes is looked up for each of many records" with scenarios {
+  table = List.filled_by(500, at => "c{at}: {at}").join(", ")
+  pipeline = """
+    output o = s | flatten ks as k | flatten times as t | map \{r: \{{table}}[k]}
+      | group \{all: count(), found: count(r), total: sum(r)}
+    """
+  keys = List.filled_by(600, at => "\"c{at}\"").join(",")
+  line = "\{\"ks\":[{keys}],\"times\":[0{",0".repeat(399)}]}"
+  with_tool(() => {
+    expect run_on("run p.pipe", pipeline, line)
+      == CommandResult { stdout: `{"all":240000,"found":200000,"total":49900000}` + "\n" }
+  })
+}
