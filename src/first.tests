@@ -2,7 +2,7 @@
 import server/scenarios { CommandResult, run_command }
 import ./scenes { partial, run_on, text_of, whole, with_tool }
 
-const five_orders: List<Text> = [
+const five_orders: List<Str> = [
   `{"id":1,"customer":"ann","status":"paid","total":10}`,
   `{"id":2,"customer":"bo","status":"paid","total":25}`,
   `{"id":3,"customer":"cy","status":"refunded","total":7}`,
@@ -24,14 +24,14 @@ const takings = """
 test "--first gives the start of each output, or all of a shorter one" with scenarios {
   with_tool(() => {
     scenarios.write_file("in.jsonl", five_orders.join("\n"))
-    expect run_on("run p.pipe in.jsonl --first 2", by_status, "")
+    expect run_on("run p.pipe in.jsonl --first 2", by_status, [])
       == CommandResult { stdout: "# paid\n\{\"id\":1}\n\{\"id\":2}\n# refunded\n\{\"id\":3}\n" }
   })
 }
 
 test "--first still gives a group or a sort all of its records" with scenarios {
   with_tool(() => {
-    expect run_on("run p.pipe --first 1", takings, five_orders.join(" ")) == CommandResult {
+    expect run_on("run p.pipe --first 1", takings, five_orders) == CommandResult {
       stdout: """
         # revenue
         \{"id":1,"so_far":10}
@@ -45,18 +45,24 @@ test "--first still gives a group or a sort all of its records" with scenarios {
 
 test "--first ignores a failure or a bad line after an output's last record" with scenarios {
   parts = `output all = s  output parts = s | flatten xs as x | skip 1 | map {x}`
-  lists = `{"xs":[1,2]} {"xs":[]} {"xs":[3,4,5]} oops`
+  lists = [`{"xs":[1,2]}`, `{"xs":[]}`, `{"xs":[3,4,5]}`, "oops"]
   ratios =
     `output one = s | limit 1  output ratio = s | map {q: 6 / n}  output large = s | filter n > 2`
   with_tool(() => {
     expect run_on("run p.pipe --first 3 --output parts", parts, lists)
       == CommandResult { stdout: "\{\"x\":2}\n\{\"x\":3}\n\{\"x\":4}\n" }
-    expect run_on("run p.pipe --first 2", ratios, `{"n":3} {"n":2} {"n":0} {"n":4} {"n":`)
+    expect run_on("run p.pipe --first 2", ratios, [
+      `{"n":3}`,
+      `{"n":2}`,
+      `{"n":0}`,
+      `{"n":4}`,
+      `{"n":`,
+    ])
       == CommandResult {
         stdout: "# one\n\{\"n\":3}\n# ratio\n\{\"q\":2}\n\{\"q\":3}\n# large\n\{\"n\":3}\n\{\"n\":4}\n",
       }
 
-    expect run_on("run p.pipe --first 0", takings, "oops")
+    expect run_on("run p.pipe --first 0", takings, ["oops"])
       == CommandResult { stdout: "# revenue\n# best\n" }
   })
 }
@@ -64,34 +70,34 @@ test "--first ignores a failure or a bad line after an output's last record" wit
 test "--first reports a failure or a bad line that comes sooner" with scenarios {
   pipeline = `output ids = s | map {n}  output ratio = s | map {q: 6 / n}`
   with_tool(() => {
-    expect run_on("run p.pipe --first 3", pipeline, `{"n":3} {"n":2} {"n":0} {"n":4}`)
+    expect run_on("run p.pipe --first 3", pipeline, [`{"n":3}`, `{"n":2}`, `{"n":0}`, `{"n":4}`])
       == CommandResult {
         exit_code: 1,
         stdout: "# ids\n\{\"n\":3}\n\{\"n\":2}\n\{\"n\":0}\n# ratio\n\{\"q\":2}\n\{\"q\":3}\n",
         stderr: "fuse: ratio stopped after 2 records: 6 / n divides by zero\n  in the record \{\"n\":0}\n",
       }
 
-    done = run_on("run p.pipe --first 3", pipeline, `{"n":3} {"n":2} oops`)
-    expect done.exit_code == 2 and done == run_on("run p.pipe", pipeline, `{"n":3} {"n":2} oops`)
+    done = run_on("run p.pipe --first 3", pipeline, [`{"n":3}`, `{"n":2}`, "oops"])
+    expect done.exit_code == 2
+      and done == run_on("run p.pipe", pipeline, [`{"n":3}`, `{"n":2}`, "oops"])
   })
 }
 
 test "--first with --into replaces only the files of outputs that it left whole" with scenarios {
-  lines = five_orders.join(" ")
   with_tool(() => {
-    expect run_on("run p.pipe --first 10 --into out", by_status, lines)
+    expect run_on("run p.pipe --first 10 --into out", by_status, five_orders)
       == CommandResult { stdout: whole("paid", 4) + whole("refunded", 1) }
     scenarios.write_file("out/refunded.jsonl", "old\n")
 
-    expect run_on("run p.pipe --first 2 --into out", by_status, lines)
+    expect run_on("run p.pipe --first 2 --into out", by_status, five_orders)
       == CommandResult { stdout: partial("paid", 2) + whole("refunded", 1) }
     expect text_of("out/paid.jsonl.partial") == `{"id":1} {"id":2} `
     expect text_of("out/refunded.jsonl") == `{"id":3} `
 
     // The run doesn't read on to see whether the fourth record was the last.
-    expect run_on("run p.pipe --first 4 --into out -o paid", by_status, "{lines} oops")
+    expect run_on("run p.pipe --first 4 --into out -o paid", by_status, five_orders + ["oops"])
       == CommandResult { stdout: partial("paid", 4) }
-    expect run_on("run p.pipe --first 0 --into out", by_status, lines)
+    expect run_on("run p.pipe --first 0 --into out", by_status, five_orders)
       == CommandResult { stdout: partial("paid", 0) + partial("refunded", 0) }
     expect text_of("out/paid.jsonl") == `{"id":1} {"id":2} {"id":4} {"id":5} `
     expect text_of("out/refunded.jsonl") == `{"id":3} `
@@ -106,9 +112,10 @@ test "--first holds back no output whose own steps allow no more" with scenarios
     output flat = s | limit 1 | flatten [1, 2] as i
     """
   with_tool(() => {
-    expect run_on("run p.pipe --first 1 --into out", pipeline, `{"n":3} {"n":4}`) == CommandResult {
-      stdout: whole("limited", 1) + whole("total", 1) + partial("longer", 1) + partial("flat", 1),
-    }
+    expect run_on("run p.pipe --first 1 --into out", pipeline, [`{"n":3}`, `{"n":4}`])
+      == CommandResult {
+        stdout: whole("limited", 1) + whole("total", 1) + partial("longer", 1) + partial("flat", 1),
+      }
 
     expect text_of("out/limited.jsonl") == `{"n":3} ` and text_of("out/total.jsonl") == `{"t":7} `
   })
@@ -121,7 +128,7 @@ test "--first leaves a page whole if a skip after its limit allows no more" with
     output mixed = s | limit 20 | skip 10 | sort by n desc | map \{n} | skip 7
     output spread = s | limit 20 | map \{n, xs: [1, 2]} | flatten xs | skip 17
     """
-  lines = List.filled_by(30, at => "\{\"n\":{at + 1}}").join(" ")
+  lines = List.filled_by(30, at => "\{\"n\":{at + 1}}")
   with_tool(() => {
     expect run_on("run p.pipe --first 3 --into out", pipeline, lines) == CommandResult {
       stdout: whole("page", 3) + partial("longer", 3) + whole("mixed", 3) + partial("spread", 3),

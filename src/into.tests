@@ -13,7 +13,7 @@ const orders_pipe = """
   """
 
 // Orders that are all good, then some that fail a step, then some that end in a bad line.
-const nights: List<List<Text>> = [
+const nights: List<List<Str>> = [
   [
     `{"id":1,"customer":"a","status":"paid","total":10,"count":4}`,
     `{"id":2,"customer":"b","status":"open","total":99,"count":1}`,
@@ -34,7 +34,7 @@ const nights: List<List<Text>> = [
 ]
 
 fn run_night(night: Size) -> CommandResult {
-  run_on("run p.pipe --into out/tables", orders_pipe, nights[night].join(" "))
+  run_on("run p.pipe --into out/tables", orders_pipe, nights[night])
 }
 
 test "--into writes a file for each output, and sums them up" with scenarios {
@@ -45,7 +45,7 @@ test "--into writes a file for each output, and sums them up" with scenarios {
 
     expect names_in("out/tables") == ["first.jsonl", "huge.jsonl", "spend.jsonl", "unit.jsonl"]
     for name in ["first", "unit", "spend", "huge"] {
-      alone = run_on("run p.pipe -o {name}", orders_pipe, nights[0].join(" "))
+      alone = run_on("run p.pipe -o {name}", orders_pipe, nights[0])
       expect scenarios.read_file("out/tables/{name}.jsonl") == alone.stdout
     }
   })
@@ -67,7 +67,7 @@ test "an output that's cut short stays partial, and holds no other back" with sc
     expect run_night(2) == CommandResult {
       exit_code: 2,
       stdout: whole("first", 2) + partial("unit", 3) + partial("spend", 0) + partial("huge", 0),
-      stderr: run_on("run p.pipe", orders_pipe, nights[2].join(" ")).stderr,
+      stderr: run_on("run p.pipe", orders_pipe, nights[2]).stderr,
     }
 
     expect text_of("out/tables/first.jsonl") == "{nights[2][0]} {nights[2][1]} "
@@ -166,7 +166,8 @@ test "a full disk ends the run, and replaces no file" with scenarios {
   with_tool(() => {
     scenarios.write_file("out/few.jsonl", "old\n")
     scenarios.main_host().edit_disk(disk => disk.max_file_size = 100)
-    expect run_on("run p.pipe --into out", "output few = s | limit 1 output s", "\{} ".repeat(50))
+    lines = List.filled(50, `{}`)
+    expect run_on("run p.pipe --into out", "output few = s | limit 1 output s", lines)
       == refused("fuse: out/s.jsonl.partial: it's too large")
     scenarios.set_disk_fault(:full)
     expect run_command("run p.pipe --into out", input: "\{}\n")

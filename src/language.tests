@@ -13,7 +13,7 @@ test "coalesce fails only on a fallback that it needs" with scenarios {
   ]
   pipeline = `output a = s | map {p: coalesce(price, total / count)}`
   with_tool(() => {
-    expect run_on("run p.pipe", pipeline, lines.join(" ")) == CommandResult {
+    expect run_on("run p.pipe", pipeline, lines) == CommandResult {
       exit_code: 1,
       stdout: [`{"p":5}`, `{"p":0}`, `{"p":false}`, `{"p":2.5}`, ""].join("\n"),
       stderr: """
@@ -28,9 +28,9 @@ test "coalesce fails only on a fallback that it needs" with scenarios {
 test "a total or a rounded number can pass 1,000 digits" with scenarios {
   nines = "9".repeat(1000)
   with_tool(() => {
-    expect run_on("run p.pipe", `output a = s | group {t: sum(n)}`, `{"n":9e999} {"n":9e999}`)
+    expect run_on("run p.pipe", `output a = s | group {t: sum(n)}`, [`{"n":9e999}`, `{"n":9e999}`])
       == CommandResult { stdout: "\{\"t\":18{"0".repeat(999)}}\n" }
-    expect run_on("run p.pipe", `output a = s | map {r: round(n, 0)}`, "\{\"n\":{nines}.5}")
+    expect run_on("run p.pipe", `output a = s | map {r: round(n, 0)}`, ["\{\"n\":{nines}.5}"])
       == CommandResult { stdout: "\{\"r\":1{"0".repeat(1000)}}\n" }
   })
 }
@@ -40,7 +40,7 @@ test "an inner list is flattened under the name that it's given" with scenarios 
     `output a = s | flatten order.items as item | flatten it.tags | map {items, item, tags}`
   line = `{"items":"gift","tags":["x"],"order":{"items":[1,2]}}`
   with_tool(() => {
-    expect run_on("run p.pipe", pipeline, line) == CommandResult {
+    expect run_on("run p.pipe", pipeline, [line]) == CommandResult {
       stdout: `{"items":"gift","item":1,"tags":"x"}`
         + "\n"
         + `{"items":"gift","item":2,"tags":"x"}`
@@ -50,17 +50,13 @@ test "an inner list is flattened under the name that it's given" with scenarios 
 }
 
 test "a field can still be named True, or be sorted by though its name is odd" with scenarios {
+  pipeline = """
+    output named = s | sort by it["order date"] desc
+      | map \{FALSE: id, a: it.True, b: it["True"]}
+    output unknown = s | filter paid == NULL | map \{id}
+    """
   with_tool(() => {
-    scenarios.write_file(
-      "p.pipe",
-      """
-        source orders
-        output named = orders | sort by it["order date"] desc
-          | map \{FALSE: id, a: it.True, b: it["True"]}
-        output unknown = orders | filter paid == NULL | map \{id}
-        """,
-    )
-    expect run_command("run p.pipe", input: dated_orders) == CommandResult {
+    expect run_on("run p.pipe", pipeline, dated_orders) == CommandResult {
       stdout: """
         # named
         \{"FALSE":1,"a":"x","b":"x"}
@@ -89,7 +85,7 @@ test "a lookup goes by its own record's table, and fails only if it's reached" w
     `{"ids":["a"],"by_id":{"a":{"n":7}}}`,
   ]
   with_tool(() => {
-    expect run_on("run p.pipe", pipeline, lines.join(" ")) == CommandResult {
+    expect run_on("run p.pipe", pipeline, lines) == CommandResult {
       exit_code: 1,
       stdout: """
         # own
@@ -125,7 +121,7 @@ test "a table of 500 codes is looked up for each of many records" with scenarios
   keys = List.filled_by(600, at => "\"c{at}\"").join(",")
   line = "\{\"ks\":[{keys}],\"times\":[0{",0".repeat(399)}]}"
   with_tool(() => {
-    expect run_on("run p.pipe", pipeline, line)
+    expect run_on("run p.pipe", pipeline, [line])
       == CommandResult { stdout: `{"all":240000,"found":200000,"total":49900000}` + "\n" }
   })
 }

@@ -96,7 +96,7 @@ test "a bad line spares the outputs that were complete, and cuts the others shor
   first = "{lines[0]}\n{lines[2]}\n"
   message = "standard input:5: must be JSON, but ends too soon"
   with_tool(() => {
-    expect run_on("run p.pipe", pipeline, lines.join(" ")) == CommandResult {
+    expect run_on("run p.pipe", pipeline, lines) == CommandResult {
       exit_code: 2,
       stdout: "# first\n{first}# ids\n\{\"id\":1}\n\{\"id\":3}\n\{\"id\":4}\n# spend\n",
       stderr: """
@@ -107,16 +107,15 @@ test "a bad line spares the outputs that were complete, and cuts the others shor
         """,
     }
 
-    expect run_on("run p.pipe -o first", pipeline, lines.join(" "))
-      == CommandResult { stdout: first }
-    expect run_on("compare p.pipe", pipeline, lines.join(" ")) == refused(message)
+    expect run_on("run p.pipe -o first", pipeline, lines) == CommandResult { stdout: first }
+    expect run_on("compare p.pipe", pipeline, lines) == refused(message)
   })
 }
 
 test "a lone output keeps the records before a bad line, and none after it" with scenarios {
   with_tool(() => {
     scenarios.write_file("in.jsonl", `{"n":1}  {"n":2.5} {"n":3,"n":4} {"n":5}`.replace(" ", "\n"))
-    done = run_on("run p.pipe in.jsonl", `output a = s | running {t: sum(n)} | limit 3`, "")
+    done = run_on("run p.pipe in.jsonl", `output a = s | running {t: sum(n)} | limit 3`, [])
     expect done.exit_code == 2
     expect done.stdout.lines() == [`{"n":1,"t":1}`, `{"n":2.5,"t":3.5}`]
     expect done.stderr.starts_with("in.jsonl:4: ")
@@ -132,26 +131,28 @@ test "an output that had failed before a bad line keeps its reason" with scenari
     output total = s | limit 4 | group \{t: sum(n)}
     """
   with_tool(() => {
-    expect run_on("run p.pipe", pipeline, `{"n":3} {"n":0} {"n":2} [1] {"n":1}`) == CommandResult {
-      exit_code: 2,
-      stdout: "# early\n\{\"n\":0}\n\{\"n\":2}\n\{\"n\":3}\n# top\n# ratio\n\{\"q\":2}\n# total\n",
-      stderr: """
-        standard input:4: expected one JSON object on each line
-        fuse: top stopped after 0 records: the source was cut short
-        fuse: ratio stopped after 1 record: 6 / n divides by zero
-          in the record \{"n":0}
-        fuse: total stopped after 0 records: the source was cut short
+    expect run_on("run p.pipe", pipeline, [`{"n":3}`, `{"n":0}`, `{"n":2}`, "[1]", `{"n":1}`])
+      == CommandResult {
+        exit_code: 2,
+        stdout: "# early\n\{\"n\":0}\n\{\"n\":2}\n\{\"n\":3}\n# top\n# ratio\n\{\"q\":2}\n# total\n",
+        stderr: """
+          standard input:4: expected one JSON object on each line
+          fuse: top stopped after 0 records: the source was cut short
+          fuse: ratio stopped after 1 record: 6 / n divides by zero
+            in the record \{"n":0}
+          fuse: total stopped after 0 records: the source was cut short
 
-        """,
-    }
+          """,
+      }
   })
 }
 
 test "a bad line that no output reaches doesn't matter" with scenarios {
   pipeline = "output a = s | limit 1  output b = s | flatten xs | limit 3"
   with_tool(() => {
-    expect run_on("run p.pipe", pipeline, `{"xs":[1]} {"xs":[2,3,4]} oops`) == CommandResult {
-      stdout: "# a\n\{\"xs\":[1]}\n# b\n\{\"xs\":1}\n\{\"xs\":2}\n\{\"xs\":3}\n",
-    }
+    expect run_on("run p.pipe", pipeline, [`{"xs":[1]}`, `{"xs":[2,3,4]}`, "oops"])
+      == CommandResult {
+        stdout: "# a\n\{\"xs\":[1]}\n# b\n\{\"xs\":1}\n\{\"xs\":2}\n\{\"xs\":3}\n",
+      }
   })
 }

@@ -19,7 +19,7 @@ test "every command refuses a flatten that would overwrite another field" with s
   command = each("run", "compare", "compile")
   pipeline = "output a = s | flatten order.items | limit 5"
   with_tool(() => {
-    expect run_on("{command} p.pipe", pipeline, `{"items":"gift","order":{"items":[1,2]}}`)
+    expect run_on("{command} p.pipe", pipeline, [`{"items":"gift","order":{"items":[1,2]}}`])
       == refused("p.pipe:2:36: expected \"as\" and a name for each item")
   })
 }
@@ -27,23 +27,18 @@ test "every command refuses a flatten that would overwrite another field" with s
 test "every command refuses True for true" with scenarios {
   command = each("run", "run --into out", "compare", "compile")
   with_tool(() => {
-    scenarios.write_file("p.pipe", "source orders\noutput paid = orders | filter paid == True\n")
-    expect run_command("{command} p.pipe", input: dated_orders)
-      == refused(`p.pipe:2:39: write true in lower case, or it.True for a field of that name`)
+    expect run_on("{command} p.pipe", "output paid = s | filter paid == True", dated_orders)
+      == refused(`p.pipe:2:34: write true in lower case, or it.True for a field of that name`)
   })
 }
 
 test "every command refuses a sort key that reads nothing from the record" with scenarios {
   command = each("run", "run --into out", "compare", "compile")
   key = each(`"order date"`, "1")
+  pipeline = "output latest = s | sort by paid, {key} desc | limit 2"
   with_tool(() => {
-    scenarios.write_file(
-      "p.pipe",
-      "source orders\noutput latest = orders | sort by paid, {key} desc | limit 2\n",
-    )
-
-    expect run_command("{command} p.pipe", input: dated_orders) == refused(
-      "p.pipe:2:40: this sort key reads nothing from the record: "
+    expect run_on("{command} p.pipe", pipeline, dated_orders) == refused(
+      "p.pipe:2:35: this sort key reads nothing from the record: "
         + `a field is written as name or it["odd name"]`
     )
   })
@@ -89,13 +84,13 @@ test "--first takes just the counts that limit does" with scenarios {
   )
   with_tool(() => {
     for count in good {
-      done = run_on("run p.pipe --first {count}", "output s", `{} {}`)
+      done = run_on("run p.pipe --first {count}", "output s", [`{}`, `{}`])
       expect done.exit_code == 0
-      expect done == run_on("run p.pipe", "output a = s | limit {count}", `{} {}`)
+      expect done == run_on("run p.pipe", "output a = s | limit {count}", [`{}`, `{}`])
     }
 
     for count in bad {
-      expect run_on("run p.pipe", "output a = s | limit {count}", "").exit_code == 2
+      expect run_on("run p.pipe", "output a = s | limit {count}", []).exit_code == 2
       expect_refusal(
         "run ratio.pipe --into out --first={count}",
         "fuse: --first has to be a whole number of records, from 0 to 2^56 (see --help)",

@@ -5,12 +5,11 @@ import ./main
 const shop: [u8] = embed "../examples/shop.pipe"
 pub const orders: [u8] = embed "../examples/orders.jsonl"
 
-pub const dated_orders = """
-  \{"id":1,"paid":true,"order date":"2027-01-03","True":"x"}
-  \{"id":2,"paid":false,"order date":"2027-01-01"}
-  \{"id":3,"order date":"2027-01-02","True":"y"}
-
-  """
+pub const dated_orders: List<Str> = [
+  `{"id":1,"paid":true,"order date":"2027-01-03","True":"x"}`,
+  `{"id":2,"paid":false,"order date":"2027-01-01"}`,
+  `{"id":3,"order date":"2027-01-02","True":"y"}`,
+]
 
 pub fn with_tool(scene: fn()) {
   scenarios.run(main.main, autostart: false, () => {
@@ -22,11 +21,10 @@ pub fn with_tool(scene: fn()) {
   })
 }
 
-// Runs a command on the pipeline p.pipe, whose source is s. Each word of `lines` is a line of
-// input.
-pub fn run_on(command: Str, statements: Str, lines: Str) -> CommandResult {
+// Runs a command on the pipeline p.pipe, whose source is s, with these lines as its input.
+pub fn run_on(command: Str, statements: Str, lines: [Str]) -> CommandResult {
   scenarios.write_file("p.pipe", "source s\n{statements}")
-  run_command(command, input: lines.replace(" ", "\n") + "\n")
+  run_command(command, input: lines.join("\n") + "\n")
 }
 
 pub fn refused(message: Str) -> CommandResult {
