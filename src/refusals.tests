@@ -44,17 +44,6 @@ test "every command refuses a sort key that reads nothing from the record" with 
   })
 }
 
-test "a second --output is refused, and doesn't drop the first" with scenarios {
-  with_tool(() => {
-    scenarios.write_file("p.pipe", "source s\noutput a = s\noutput b = s | limit 1\n")
-    scenarios.write_file("out/a.jsonl", "old\n")
-    expect_refusal(
-      "run p.pipe -o a --output b --into out",
-      "fuse: --output was given twice (see --help)",
-    )
-  })
-}
-
 test "no option can be given twice, in any spelling, even with the same value" with scenarios {
   options: List<(Str, List<Str>)> = [
     ("--output", ["-o s", "-oratio", "--output ratio", "--output=s"]),
@@ -62,16 +51,18 @@ test "no option can be given twice, in any spelling, even with the same value" w
     ("--first", ["--first 1", "--first=0"]),
   ]
   (name, spellings) = each(options)
-  with_tool(
-    () => for first in spellings {
+  into = each("", " --into out")
+  with_tool(() => {
+    scenarios.write_file("out/s.jsonl", "old\n")
+    for first in spellings {
       for second in spellings {
         expect_refusal(
-          "run {first} ratio.pipe {second}",
+          "run {first} ratio.pipe {second}{into}",
           "fuse: {name} was given twice (see --help)",
         )
       }
     }
-  )
+  })
 }
 
 test "--first takes just the counts that limit does" with scenarios {
@@ -109,18 +100,6 @@ test "only run takes --first" with scenarios {
   )
 }
 
-test "a folder is refused as RECORDS, even if no record is needed" with scenarios {
-  with_tool(() => {
-    scenarios.write_file("data/in.jsonl", "\{\"n\":1}\n")
-    scenarios.write_file("p.pipe", "source s\noutput a = s\noutput b = s | limit 1\n")
-    expect_refusal("run p.pipe data --first 0", "fuse: data: it's a folder")
-
-    scenarios.write_file("out/a.jsonl", "old\n")
-    scenarios.write_file("p.pipe", "source s\noutput a = s | limit 0\n")
-    expect_refusal("run p.pipe data --into out", "fuse: data: it's a folder")
-  })
-}
-
 test "whether RECORDS is refused doesn't depend on how much of it is needed" with scenarios {
   (path, reason) = each(
     ("data", "it's a folder"),
@@ -129,11 +108,17 @@ test "whether RECORDS is refused doesn't depend on how much of it is needed" wit
     ("link", "it's a folder"),
     ("absent", "no such file or folder"),
   )
+  pipelines = [
+    "a = s",
+    "a = s  output b = s | limit 1",
+    "a = s | limit 0",
+    "a = s | sort by n | limit 0  output s",
+  ]
   with_tool(() => {
     scenarios.write_file("data/in.jsonl", "\{}\n")
     scenarios.write_file("out/a.jsonl", "old\n")
     scenarios.main_host().run_function(() => file_details.make_symlink("data", "link"))
-    for outputs in ["a = s", "a = s | limit 0", "a = s | sort by n | limit 0  output s"] {
+    for outputs in pipelines {
       scenarios.write_file("p.pipe", "source s output {outputs}")
       expect_refusal("compare p.pipe {path}", "fuse: {path}: {reason}")
       for options in ["", " --first 0", " --first 1", " -o a"] {
