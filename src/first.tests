@@ -138,6 +138,18 @@ test "--first leaves a page whole if a skip after its limit allows no more" with
   })
 }
 
+test "--first 0 replaces only the file of an output that a limit of 0 empties" with scenarios {
+  pipeline = """
+    output none = s | limit 0
+    output skipped = s | limit 5 | skip 5
+    output total = s | group \{n: count()}
+    """
+  with_tool(() => {
+    expect run_on("run p.pipe --first 0 --into out", pipeline, ["oops"])
+      == CommandResult { stdout: whole("none", 0) + partial("skipped", 0) + partial("total", 0) }
+  })
+}
+
 test "--first 0 doesn't wait for the records that a skip would take" with scenarios {
   with_tool(() => {
     scenarios.write_file("p.pipe", "source s output a = s | limit 5 | skip {each(5, 6)}")

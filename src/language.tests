@@ -35,6 +35,44 @@ test "a total or a rounded number can pass 1,000 digits" with scenarios {
   })
 }
 
+test "with no records there's one group in all, and none by a key" with scenarios {
+  pipeline = """
+    output all = s | group \{n: count(), t: sum(x), mean: avg(x), lo: min(x), xs: collect(x)}
+    output each = s | group by k \{n: count()}
+    """
+  totals = `{"n":0,"t":0,"mean":null,"lo":null,"xs":[]}`
+  with_tool(() => {
+    expect run_on("run p.pipe", pipeline, ["", "  "])
+      == CommandResult { stdout: "# all\n{totals}\n# each\n" }
+  })
+}
+
+test "sort, min and max put values of different kinds in one order" with scenarios {
+  pipeline = """
+    output a = s | sort by v | group \{ids: collect(id), lo: min(v), hi: max(v)}
+    """
+  lines = [
+    `{"id":1,"v":{"a":1}}`,
+    `{"id":2,"v":"a"}`,
+    `{"id":3,"v":10}`,
+    `{"id":4,"v":[1]}`,
+    `{"id":5}`,
+    `{"id":6,"v":true}`,
+    `{"id":7,"v":"B"}`,
+    `{"id":8,"v":2}`,
+    `{"id":9,"v":false}`,
+    `{"id":10,"v":1e1}`,
+  ]
+  with_tool(() => {
+    expect run_on("run p.pipe", pipeline, lines) == CommandResult {
+      stdout: """
+        \{"ids":[5,9,6,8,3,10,7,2,4,1],"lo":false,"hi":\{"a":1}}
+
+        """,
+    }
+  })
+}
+
 test "an inner list is flattened under the name that it's given" with scenarios {
   pipeline =
     `output a = s | flatten order.items as item | flatten it.tags | map {items, item, tags}`
@@ -123,5 +161,14 @@ test "a table of 500 codes is looked up for each of many records" with scenarios
   with_tool(() => {
     expect run_on("run p.pipe", pipeline, [line])
       == CommandResult { stdout: `{"all":240000,"found":200000,"total":49900000}` + "\n" }
+  })
+}
+
+test "a step that fails quotes its table as it was written" with scenarios {
+  pipeline = `output a = s | map {r: n / 3 if n < 3 else contains([3, 1 + 1], n) + 1}`
+  with_tool(() => {
+    done = run_on("run p.pipe", pipeline, [`{"n":2}`, `{"n":-1.50}`, `{"n":3}`, `{"n":1}`])
+    expect done.exit_code == 1 and done.stdout == "\{\"r\":0.666666666667}\n\{\"r\":-0.5}\n"
+    expect done.stderr.starts_with("fuse: a stopped after 2 records: contains([3, 1 + 1], n) + 1 ")
   })
 }

@@ -11,10 +11,91 @@ test "compile prints the loops, and then explains them" with scenarios {
   })
 }
 
+test "compile prints a table as it was written, and merges steps that have the same one"
+    with scenarios {
+  pipeline = """
+    picked = s | filter contains(["b", "a"], k)
+    output first = picked | limit 2
+    output named = picked | map \{r: \{a: 1 + 1, b: 3}[k]} | sort by r desc
+    output again = s | filter contains(["b", "a"], k)
+    unused = s | skip 1
+    """
+  with_tool(() => {
+    expect run_on("compile p.pipe", pipeline, []) == CommandResult {
+      stdout: """
+        # Loop 1
+        left2 = 2
+        sorted4 = SortBuffer(desc)
+        for r0 in read("s"):
+            if contains(["b", "a"], r0.k):  # line 2
+                if left2 > 0:
+                    left2 -= 1  # line 3
+                    emit("first", r0)
+                r3 = \{"r": \{"a": 1 + 1, "b": 3}[r0.k]}  # line 4
+                sorted4.add([r3.r], r3)  # line 4
+                emit("again", r0)
+
+        # Loop 2
+        for r4 in sorted4:
+            emit("named", r4)
+
+        6 steps became 2 loops, with 1 buffer.
+
+        Buffer sorted4, for line 4 (sort by r desc)
+          Why:    The last record to arrive could belong first.
+          Holds:  Every record that reaches the sort.
+          When:   Loop 1 fills it, and loop 2 reads it.
+          For:    named
+
+        Shared line 2 (filter contains(["b", "a"], k)), computed once for first, named, again.
+        Merged line 5 (filter contains(["b", "a"], k)), with the same step on line 2.
+        Dropped line 6 (skip 1), which leads to no output.
+
+        """,
+    }
+  })
+}
+
 test "compare counts the work of both versions" with scenarios {
   with_tool(() => {
     expect run_command("compare shop.pipe orders.jsonl")
       == CommandResult { stdout: shop_compared.utf8_lossy() }
+  })
+}
+
+test "compare shows that a limit stops a flatten, and the loop over a sort or a group"
+    with scenarios {
+  pipeline = """
+    output a = s | flatten xs | map \{xs} | limit 3
+    output b = s | sort by n desc | map \{n} | limit 1
+    output c = s | group by n | skip 1 | limit 1
+    """
+  lines = [`{"n":1,"xs":[1,2]}`, `{"n":2,"xs":[3,4]}`, `{"n":3,"xs":[5,6]}`, `{"n":3,"xs":[7,8]}`]
+  with_tool(() => {
+    expect run_on("compare p.pipe", pipeline, lines) == CommandResult {
+      stdout: """
+        Line  Step              Plain in  Fused in  Plain kept  Fused kept
+           2  flatten xs as xs         4         2           8           0
+           2  map \{xs}                 8         3           8           0
+           2  limit 3                  8         3           3           3
+           3  sort by n desc           4         4           4           4
+           3  map \{n}                  4         1           4           0
+           3  limit 1                  4         1           1           1
+           4  group by n               4         4           3           3
+           4  skip 1                   3         2           2           0
+           4  limit 1                  2         1           1           1
+              total                   41        21          34          12
+
+        Output  Plain  Fused  Result
+        a           3      3  same
+        b           1      1  same
+        c           1      1  same
+
+        The fused version read 4 of 4 records.
+        Both versions give the same records in the same order.
+
+        """,
+    }
   })
 }
 

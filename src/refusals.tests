@@ -205,5 +205,11 @@ test "names that differ only in case are refused, if both would be written" with
 
     expect run_command("run p.pipe --into out -o pAID").stdout == whole("pAID", 0)
     expect run_command("run p.pipe").stdout == "# Paid\n# s\n# pAID\n"
+
+    scenarios.write_file("p.pipe", "source s output Paid = s | limit 1 output paid = s")
+    expect_refusal(
+      "run p.pipe --into out",
+      "fuse: the outputs Paid and paid differ only in case, so on some disks they'd be one file",
+    )
   })
 }
