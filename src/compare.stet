@@ -19,7 +19,7 @@ pub fn Comparison.report(self) -> Text {
   }
 
   source_size = @plain[0].records.size
-  reading = "The fused version read {@fused.records_read.with_commas()} of {source_size.with_noun("record", "records")}."
+  reading = "The fused version read {@fused.work.records_read.with_commas()} of {source_size.with_noun("record", "records")}."
   "{@work_table()}\n{@output_table()}\n{reading}\n{verdict}\n"
 }
 
@@ -65,7 +65,7 @@ fn Comparison.work_table(self) -> Text {
 
 fn Comparison.counts(self, id: StreamId) -> [Int; 4] {
   // A step that was merged with another, or dropped, has no stage and does no work.
-  usage = @fused.usage.get(id) else Usage {}
+  usage = @fused.work.usages.get(id) else Usage {}
   var kept: Int = usage.held
   for at, output in @pipeline.outputs {
     if output.stream == id { kept += @fused.outputs[at].records.size }

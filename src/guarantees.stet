@@ -41,7 +41,7 @@ pub proof fn once_per_record(pipeline: Pipeline, records: [Record], fault: Fault
   require 1 <= id <= pipeline.steps.size
   claim if machine.run(pipeline, records, fault) returns fused
       and plain.run(pipeline, records, fault) returns streams {
-    machine.count_for(fused.usage, id) <= streams[pipeline.steps[id - 1].input].records.size
+    machine.count_for(fused.work.usages, id) <= streams[pipeline.steps[id - 1].input].records.size
   }
 }
 

@@ -18,8 +18,11 @@ type Status = open | done | failed(Fault)
 // How many records a step was given, and how many records or groups it had to hold.
 pub data Usage { given: Int = 0, held: Size = 0 }
 
+// What the finished stages have done, by their ids.
+pub type Usages = Map<StreamId, Usage>
+
 // What a run did, apart from the records that it gave to its sink.
-pub data Work { records_read: Int, usage: Map<StreamId, Usage> }
+pub data Work { records_read: Int, usages: Usages }
 
 // Whether each output is what the pipeline means for this source, and no step was given more
 // records than its input has.
@@ -27,20 +30,19 @@ pub spec fn Work.is_right(self, emitted: Emitted, pipeline: Pipeline, source: Fl
   goal = goal_for(pipeline, source)
   emitted.flows.size == pipeline.outputs.size
     and (every at, flow in emitted.flows { goal.wants(at, flow) })
-    and every id, usage in @usage { goal.allows(id, usage.given) }
+    and every id, usage in @usages { goal.allows(id, usage.given) }
 }
 
 // `outputs` is in the order of the pipeline's outputs.
-pub data Run { outputs: List<Stream>, records_read: Int, usage: Map<StreamId, Usage> }
+pub data Run { outputs: List<Stream>, work: Work }
 
 pub spec fn Run.is_right(self, pipeline: Pipeline, source: Flow) -> Bool {
-  work = Work { records_read: @records_read, usage: @usage }
-  work.is_right(Emitted { flows: @outputs.map(stream => flow_of(stream)) }, pipeline, source)
+  @work.is_right(Emitted { flows: @outputs.map(stream => flow_of(stream)) }, pipeline, source)
 }
 
 // The count that `compare` prints for a step.
-pub spec fn count_for(usage: Map<StreamId, Usage>, id: StreamId) -> Int {
-  if usage.get(id) is some(used) { used.given } else { 0 }
+pub spec fn count_for(usages: Usages, id: StreamId) -> Int {
+  if usages.get(id) is some(usage) { usage.given } else { 0 }
 }
 
 pub type Machine {
@@ -68,7 +70,7 @@ pub fn run(pipeline: Pipeline, records: [Record], fault: Fault? = none) -> Run {
   claim result.is_right(pipeline, Flow { records, fault })
 
   // Each step's count is the number of times that it really ran, and it has no other way to run.
-  claim every id: StreamId { count_for(result.usage, id) == run_step(id).calls.size }
+  claim every id: StreamId { count_for(result.work.usages, id) == run_step(id).calls.size }
   claim never uses Operator.accept except [run_step]
   claim never uses evaluate.evaluate except [run_step]
 
@@ -79,7 +81,7 @@ pub fn run(pipeline: Pipeline, records: [Record], fault: Fault? = none) -> Run {
   }
 
   work = machine.finish(fault, edit lists)
-  Run { outputs: lists.streams, records_read: work.records_read, usage: work.usage }
+  Run { outputs: lists.streams, work }
 }
 
 pub fn Machine.new(pipeline: Pipeline) -> Machine {
@@ -130,7 +132,7 @@ pub fn Machine.finish(take self, fault: Fault?, edit sink: any Sink) -> Work {
 
   claim every id: StreamId {
     if succeeds {
-      count_for(result.usage, id) == (old self).count_for(id) + run_step(id).calls.size
+      count_for(result.usages, id) == (old self).count_for(id) + run_step(id).calls.size
     }
   }
 
@@ -145,9 +147,9 @@ pub fn Machine.finish(take self, fault: Fault?, edit sink: any Sink) -> Work {
     }
   }
 
-  var usage = Map<StreamId, Usage>()
-  finish_all(take @body, fault, edit sink, edit usage)
-  Work { records_read: @records_read, usage }
+  var usages = Usages()
+  finish_all(take @body, fault, edit sink, edit usages)
+  Work { records_read: @records_read, usages }
 }
 
 // How many nodes in the tree stand for a part.
@@ -501,9 +503,6 @@ fn feed_groups(edit body: List<Node>, groups: Groups, edit sink: any Sink) {
     feed_all(edit body, groups.record_at(at), edit sink)
   }
 }
-
-// What the finished stages have done, by their ids.
-type Usages = Map<StreamId, Usage>
 
 spec fn are_allowed(usages: Usages, goal: Goal) -> Bool {
   every id, usage in usages { goal.allows(id, usage.given) }

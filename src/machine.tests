@@ -6,7 +6,7 @@ fn run_text(statements: Str, input: [Record]) -> Run {
   run(parser.parse("source s {statements}"), input)
 }
 
-fn given(run: Run, id: StreamId) -> Int { run.usage[id].given }
+fn given(run: Run, id: StreamId) -> Int { run.work.usages[id].given }
 
 test "a limit stops its own branch, and not the one beside it" {
   done = run_text("a = s | map \{n}  output few = a | limit 1  output all = a", numbered(3))
@@ -16,15 +16,15 @@ test "a limit stops its own branch, and not the one beside it" {
 
 test "the source is read only until every limit is full" {
   done = run_text("output a = s | limit 2  output b = s | filter n > 3 | limit 1", numbered(9))
-  expect done.records_read == 4
-  expect run_text("output a = s | sort by n | limit 0", numbered(9)).records_read == 0
+  expect done.work.records_read == 4
+  expect run_text("output a = s | sort by n | limit 0", numbered(9)).work.records_read == 0
 }
 
 test "a limit stops a flatten partway, and the loop over a buffer" {
   flat = run_text("output a = s | flatten [1, 2, 3] as i | map \{i} | limit 4", numbered(9))
-  expect [flat.records_read, given(flat, 2)] == [2, 4]
+  expect [flat.work.records_read, given(flat, 2)] == [2, 4]
   top = run_text("output a = s | sort by n desc | map \{n} | limit 2", numbered(9))
-  expect [top.usage[1].held, given(top, 2)] == [9, 2]
+  expect [top.work.usages[1].held, given(top, 2)] == [9, 2]
 }
 
 test "a failure ends only the outputs below it that weren't full" {
@@ -87,14 +87,14 @@ test "both versions agree, and no fused step is given more records" (
   streams = plain.run(pipeline, input, fault)
   done = run(pipeline, input, fault)
   expect done.outputs == pipeline.outputs.map(output => streams[output.stream])
-  for id, usage in done.usage {
+  for id, usage in done.work.usages {
     expect usage.given <= streams[pipeline.steps[id - 1].input].records.size
   }
 }
 
 test "a pipeline needs records just when a run of it reads one" (definitions: List<Definition>) {
   pipeline = pipeline_of(definitions.first_items(6))
-  expect pipeline.needs_records() == (run(pipeline, numbered(1)).records_read == 1)
+  expect pipeline.needs_records() == (run(pipeline, numbered(1)).work.records_read == 1)
 }
 
 test "a limit of 0 blocks the source, whatever comes before or after it" {

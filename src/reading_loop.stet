@@ -23,7 +23,7 @@ pub fn run_while_reading<S: Sink>(
   // Each step's count, which `is_right` limits, is the number of times that it really ran.
   claim every id: StreamId {
     if succeeds {
-      machine.count_for(result.usage, id) == machine.run_step(id).calls.size
+      machine.count_for(result.usages, id) == machine.run_step(id).calls.size
     }
   }
 
