@@ -1,8 +1,8 @@
 // Runs a fused program. Each record goes as far down the tree as it can before the next is read.
-import ./buffers { Groups }
+import ./batch { Batch, Listed }
 import ./evaluate
 import ./fuse { Part }
-import ./meaning { Flow, Goal, copies_of, ended, flow_of, goal_for, held_by, passed_on, records_of }
+import ./meaning { Flow, Goal, ended, flow_of, goal_for, held_by, passed_on }
 import ./operator { Copies, Effect, Fault, Operator, Stream }
 import ./pipeline { Pipeline, StreamId }
 import ./sink { Emitted, Lists, Sink }
@@ -425,7 +425,7 @@ fn Stage.feed(edit self, record: Record, edit sink: any Sink) {
   match run_step(@id, edit @operator, record) {
     :nothing => {}
     :one(passed) => feed_all(edit @body, passed, edit sink)
-    :each(copies) => feed_copies(edit @body, copies, edit sink)
+    :each(copies) => feed_batch(edit @body, copies, edit sink)
     :failed(fault) => {
       @status = :failed(fault)
       return
@@ -442,9 +442,9 @@ fn run_step(_id: StreamId, edit operator: Operator, record: Record) -> Effect {
   operator.accept(record)
 }
 
-fn feed_copies(edit body: List<Node>, copies: Copies, edit sink: any Sink) {
+fn feed_batch(edit body: List<Node>, batch: any Batch, edit sink: any Sink) {
   spec before = state(old body, old sink)
-  spec records = copies_of(copies, copies.items.value)
+  spec records = batch.contents()
   proved require all_fit(body, sink.emitted())
   claim if succeeds { has_taken(before, records, state(body, sink)) }
   claim every id: StreamId {
@@ -453,54 +453,13 @@ fn feed_copies(edit body: List<Node>, copies: Copies, edit sink: any Sink) {
 
   claim has_same_parts(old body, body)
 
-  for at, item in copies.items.value {
+  for at in 0..batch.length() {
     invariant has_same_parts(old body, body)
     invariant all_keep_apart(old body, before.emitted, sink.emitted())
     invariant is_partway(before, records, at, state(body, sink))
 
     if not is_any_open(body) { break }
-    feed_all(edit body, copies.with_item(item), edit sink)
-  }
-}
-
-fn feed_records(edit body: List<Node>, records: [Record], edit sink: any Sink) {
-  spec before = state(old body, old sink)
-  proved require all_fit(body, sink.emitted())
-  claim if succeeds { has_taken(before, records, state(body, sink)) }
-  claim every id: StreamId {
-    counted_in(body, id) == counted_in(old body, id) + run_step(id).calls.size
-  }
-
-  claim has_same_parts(old body, body)
-
-  for at, record in records {
-    invariant has_same_parts(old body, body)
-    invariant all_keep_apart(old body, before.emitted, sink.emitted())
-    invariant is_partway(before, records, at, state(body, sink))
-
-    if not is_any_open(body) { break }
-    feed_all(edit body, record, edit sink)
-  }
-}
-
-// Each group's record is made only when its turn comes, so they're never all held.
-fn feed_groups(edit body: List<Node>, groups: Groups, edit sink: any Sink) {
-  spec before = state(old body, old sink)
-  proved require all_fit(body, sink.emitted())
-  claim if succeeds { has_taken(before, records_of(groups), state(body, sink)) }
-  claim every id: StreamId {
-    counted_in(body, id) == counted_in(old body, id) + run_step(id).calls.size
-  }
-
-  claim has_same_parts(old body, body)
-
-  for at in 0..groups.count() {
-    invariant has_same_parts(old body, body)
-    invariant all_keep_apart(old body, before.emitted, sink.emitted())
-    invariant is_partway(before, records_of(groups), at, state(body, sink))
-
-    if not is_any_open(body) { break }
-    feed_all(edit body, groups.record_at(at), edit sink)
+    feed_all(edit body, batch.nth(at), edit sink)
   }
 }
 
@@ -591,8 +550,8 @@ fn finish_node(take node: Node, fault: Fault?, edit sink: any Sink, edit usages:
             }
 
             match stage.operator {
-              :group(groups) => feed_groups(edit body, groups, edit sink)
-              other => feed_records(edit body, other.release(), edit sink)
+              :group(groups) => feed_batch(edit body, groups, edit sink)
+              other => feed_batch(edit body, Listed { records: other.release() }, edit sink)
             }
           }
 
