@@ -4,14 +4,14 @@ import unicode
 import ./expression { Binary, Expression, Function, Member }
 import ./number { Number }
 import ./ordering
-import ./sorted_values { SortedValues }
 import ./value { Field, Record, Value, set_field, set_fields, text_value }
 
 pub data BadValue { reason: Text }
 
 pub fn evaluate(expression: Expression, record: Record) -> Value {
   match expression {
-    :constant(value) | :known(_, value) => value
+    :constant(value) => value
+    :precomputed(_, table) => table.value
     :current => :record(record)
     :field(:current, name) => record.get(name)
     :field(owner, name) => look_up(evaluate(owner, record), text_value(name), expression)
@@ -35,28 +35,13 @@ pub fn evaluate(expression: Expression, record: Record) -> Value {
       :null => evaluate(fallback, record)
       value => value
     }
+    :call(:contains, [:precomputed(_, table), wanted]) if table.sorted is some(items) =>
+      :bool(items.has(evaluate(wanted, record)))
     :call(function, arguments) =>
       call(function, arguments.map(argument => evaluate(argument, record)), expression)
     :list(items) => :list(Frozen.of(items.map(item => evaluate(item, record))))
     :record(members) => :record(build_record(members, record))
-    :search(_, items, wanted) => :bool(items.has(evaluate(wanted, record)))
   }
-}
-
-// The same list, record or call, with the work on a table that no record changes already done.
-pub fn prepared(take expression: Expression) -> Expression {
-  if fixed_value(expression) is some(value) { return :known(expression, value.indexed()) }
-  if expression is :call(:contains, [list, wanted]) and fixed_value(list) is some(:list(items)) {
-    return :search(list, SortedValues(items.value), wanted)
-  }
-
-  expression
-}
-
-// An expression that fails has none, so that it still fails only for a record that reaches it.
-fn fixed_value(expression: Expression) -> Value? {
-  if expression.reads_record() { return none }
-  evaluate(expression, Record.of([])) catch _ { return none }
 }
 
 pub fn wrong_kind(expression: Expression, found: Value, wanted: Str) -> BadValue {

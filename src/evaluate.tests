@@ -1,12 +1,20 @@
 import ./expression_parser
+import ./precompute
 
 const sample = `{"price":19.99,"count":3,"name":"Émile","tags":["a","b"],"user":{"id":7},"a b":1}`
 
+// The expression as a step would have it.
+fn compiled(text: Str) -> Expression {
+  var input = expression_parser.scanner(text)
+  var expression = expression_parser.parse_expression(edit input)
+  input.expect_end()
+  precompute.in_expression(edit expression)
+  expression
+}
+
 // Returns the value as JSON, or the reason for the failure.
 fn answer(text: Str) -> Text {
-  var input = expression_parser.scanner(text)
-  expression = expression_parser.parse_expression(edit input)
-  input.expect_end()
+  expression = compiled(text)
   record = Record.parse(sample)
   evaluate(expression, record).json() catch e { e.reason }
 }
@@ -91,8 +99,7 @@ test "a table of any size has just the keys that were put in it" {
   size = each(0, 1, 2, 127, 128, 129, 130, 300)
   entries = List.filled_by(size, at => "\"k{at * 2}\": {at}").join(", ")
   owner = each("\{{entries}}", "\{key, {entries}}", "table", `{key, **table}`)
-  var input = expression_parser.scanner("{owner}[key]")
-  lookup = expression_parser.parse_expression(edit input)
+  lookup = compiled("{owner}[key]")
   record = Record.parse("\{\"table\": \{{entries}}}")
   for n in -1..=size * 2 {
     found = evaluate(lookup, record.with_field("key", text_value("k{n}"))).json()

@@ -15,10 +15,12 @@ pub type Expression =
   | call(Function, List<Expression>)
   | list(List<Expression>)
   | record(List<Member>)
-  // These two have done their work on a table once, and not for each record. They keep what was
-  // written, since that's what is printed.
-  | known(written: Expression, value: Value)
-  | search(list: Expression, items: SortedValues, wanted: Expression)  // contains(list, wanted)
+  // This is the same for every record. It keeps what was written, since that's what is printed.
+  | precomputed(written: Expression, table: Table)
+
+// A value that was worked out once. If it's a list that `contains` looks in, `sorted` has its
+// items.
+pub data Table { value: Value, sorted: SortedValues? = none }
 
 pub type Member = named(Named) | spread(Expression)
 pub data Named { name: Text, value: Expression }
@@ -70,8 +72,8 @@ pub fn Expression.height(self) -> Int {
   1 + match self {
     :constant(_) | :current => 0
     :field(inner, _) | :negative(inner) | :inverse(inner) => inner.height()
-    :known(written, _) => return written.height()
-    :index(a, b) | :binary(_, a, b) | :search(a, _, b) => max(a.height(), b.height())
+    :precomputed(written, _) => return written.height()
+    :index(a, b) | :binary(_, a, b) => max(a.height(), b.height())
     :choice(a, b, c) => max(a.height(), max(b.height(), c.height()))
     :call(_, items) | :list(items) => items.map(item => item.height()).max() else 0
     :record(members) => members.map(member => member.height()).max() else 0
@@ -88,9 +90,8 @@ fn Member.height(self) -> Int {
 // Whether any part of the expression is the record, or one of its fields.
 pub fn Expression.reads_record(self) -> Bool {
   match self {
-    :constant(_) | :known(_, _) => false
+    :constant(_) | :precomputed(_, _) => false
     :current => true
-    :search(_, _, wanted) => wanted.reads_record()
     :field(inner, _) | :negative(inner) | :inverse(inner) => inner.reads_record()
     :index(a, b) | :binary(_, a, b) => a.reads_record() or b.reads_record()
     :choice(a, b, c) => a.reads_record() or b.reads_record() or c.reads_record()
@@ -115,9 +116,9 @@ fn Expression.level(self) -> Level {
     :binary(operator, _, _) => operator.level
     :inverse(_) => :inverse
     :negative(_) => :negative
-    :known(written, _) => written.level()
+    :precomputed(written, _) => written.level()
     :constant(_) | :current | :field(_, _) | :index(_, _) | :list(_) | :record(_) => :atom
-    :call(_, _) | :search(_, _, _) => :atom
+    :call(_, _) => :atom
   }
 }
 
@@ -148,8 +149,7 @@ pub fn Expression.text(self, style: Style = :pipeline) -> Text {
     :call(function, arguments) => "{function.name}({list_text(arguments, style)})"
     :list(items) => "[{list_text(items, style)}]"
     :record(members) => "\{{members.map(member => member.text(style)).join(", ")}}"
-    :known(written, _) => written.text(style)
-    :search(list, _, wanted) => "contains({list.text(style)}, {wanted.text(style)})"
+    :precomputed(written, _) => written.text(style)
   }
 }
 

@@ -1,7 +1,6 @@
 // Reads expressions, by recursive descent.
 import json
 import scan { Scanner }
-import ./evaluate { prepared }
 import ./expression { Binary, Expression, Function, Level, Member, Named, name_bytes }
 import ./number { Number }
 import ./value { text_value }
@@ -115,9 +114,9 @@ fn parse_atom(edit input: Scanner) -> Expression {
     return inner
   }
 
-  if input.eat_token("[") { return prepared(:list(parse_list(edit input, "]"))) }
+  if input.eat_token("[") { return :list(parse_list(edit input, "]")) }
   match input.skip_to_token() {
-    some('{') => prepared(:record(parse_members(edit input)))
+    some('{') => :record(parse_members(edit input))
     some('"') => :constant(text_value(parse_text(edit input)))
     some('0'..='9') => :constant(:number(parse_number(edit input)))
     else => parse_word(edit input)
@@ -161,7 +160,7 @@ fn parse_word(edit input: Scanner) -> Expression {
     fail input.error_at(start, "{word} takes {function.arity.with_noun("argument", "arguments")}")
   }
 
-  prepared(:call(function, arguments))
+  :call(function, arguments)
 }
 
 fn parse_number(edit input: Scanner) -> Number {

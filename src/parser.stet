@@ -1,4 +1,4 @@
-// Reads a pipeline file.
+// Reads a pipeline file, and hands each step to precompute.stet once it has been read.
 import scan { Scanner }
 import ./expression { Named, name_bytes }
 import ./expression_parser {
@@ -7,6 +7,7 @@ import ./expression_parser {
 import ./pipeline {
   Aggregate, Flatten, Grouping, Output, Pipeline, SortKey, Step, StreamId, Total, WrittenStep,
 }
+import ./precompute
 
 // Fused steps nest, so the longest chain has to fit on the stack.
 const max_chain_steps = 1000
@@ -102,7 +103,8 @@ fn Parser.parse_chain(edit self) -> Chain {
       fail @input.error_at(start, "a chain can't have more than {max_chain_steps} steps")
     }
 
-    step = parse_step(edit @input)
+    var step = parse_step(edit @input)
+    precompute.in_step(edit step)
     @steps.push(WrittenStep { step, input: chain.stream, line: @lines.line_at(start) })
     chain = Chain {
       stream: @steps.size,
