@@ -1,6 +1,6 @@
 // What `run --first` prints, and which files it replaces with `--into`.
 import server/scenarios { CommandResult, run_command }
-import ./scenes { partial, run_on, text_of, whole, with_tool }
+import ./scenes { complete, partial, run_on, text_of, with_tool }
 
 const five_orders: List<Str> = [
   `{"id":1,"customer":"ann","status":"paid","total":10}`,
@@ -83,14 +83,14 @@ test "--first reports a failure or a bad line that comes sooner" with scenarios 
   })
 }
 
-test "--first with --into replaces only the files of outputs that it left whole" with scenarios {
+test "--first with --into replaces only the files of complete outputs" with scenarios {
   with_tool(() => {
     expect run_on("run p.pipe --first 10 --into out", by_status, five_orders)
-      == CommandResult { stdout: whole("paid", 4) + whole("refunded", 1) }
+      == CommandResult { stdout: complete("paid", 4) + complete("refunded", 1) }
     scenarios.write_file("out/refunded.jsonl", "old\n")
 
     expect run_on("run p.pipe --first 2 --into out", by_status, five_orders)
-      == CommandResult { stdout: partial("paid", 2) + whole("refunded", 1) }
+      == CommandResult { stdout: partial("paid", 2) + complete("refunded", 1) }
     expect text_of("out/paid.jsonl.partial") == `{"id":1} {"id":2} `
     expect text_of("out/refunded.jsonl") == `{"id":3} `
 
@@ -114,14 +114,17 @@ test "--first holds back no output whose own steps allow no more" with scenarios
   with_tool(() => {
     expect run_on("run p.pipe --first 1 --into out", pipeline, [`{"n":3}`, `{"n":4}`])
       == CommandResult {
-        stdout: whole("limited", 1) + whole("total", 1) + partial("longer", 1) + partial("flat", 1),
+        stdout: complete("limited", 1)
+          + complete("total", 1)
+          + partial("longer", 1)
+          + partial("flat", 1),
       }
 
     expect text_of("out/limited.jsonl") == `{"n":3} ` and text_of("out/total.jsonl") == `{"t":7} `
   })
 }
 
-test "--first leaves a page whole if a skip after its limit allows no more" with scenarios {
+test "--first leaves a page complete if a skip after its limit allows no more" with scenarios {
   pipeline = """
     output page = s | limit 20 | skip 17
     output longer = s | limit 20 | skip 16
@@ -131,7 +134,10 @@ test "--first leaves a page whole if a skip after its limit allows no more" with
   lines = List.filled_by(30, at => "\{\"n\":{at + 1}}")
   with_tool(() => {
     expect run_on("run p.pipe --first 3 --into out", pipeline, lines) == CommandResult {
-      stdout: whole("page", 3) + partial("longer", 3) + whole("mixed", 3) + partial("spread", 3),
+      stdout: complete("page", 3)
+        + partial("longer", 3)
+        + complete("mixed", 3)
+        + partial("spread", 3),
     }
 
     expect text_of("out/page.jsonl") == `{"n":18} {"n":19} {"n":20} `
@@ -146,7 +152,7 @@ test "--first 0 replaces only the file of an output that a limit of 0 empties" w
     """
   with_tool(() => {
     expect run_on("run p.pipe --first 0 --into out", pipeline, ["oops"])
-      == CommandResult { stdout: whole("none", 0) + partial("skipped", 0) + partial("total", 0) }
+      == CommandResult { stdout: complete("none", 0) + partial("skipped", 0) + partial("total", 0) }
   })
 }
 

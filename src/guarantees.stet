@@ -3,7 +3,7 @@
 import ./machine
 import ./meaning { Flow, passed_on, stream_in, through, whole }
 import ./operator { Fault }
-import ./output_files { is_whole }
+import ./output_files { counts_as_complete }
 import ./pipeline { Pipeline, StreamId }
 import ./plain
 import ./rules { obeys }
@@ -83,7 +83,7 @@ pub proof fn one_output_is_unchanged(
 }
 
 // With `--first`, each output is the start of the real one, and has its fault only if that came
-// sooner. One that `--into` would take for whole is all of the real one.
+// sooner. One that `--into` would count as complete is all of the real one.
 pub proof fn first_gives_the_start(
   pipeline: Pipeline,
   count: Size,
@@ -99,7 +99,7 @@ pub proof fn first_gives_the_start(
     limited.outputs[at].name == pipeline.outputs[at].name
       and shown.records == real.records[..min(count, real.records.size)]
       and shown.fault == (if real.records.size < count { real.fault } else { none })
-      and if is_whole(limited.outputs[at], shown.ending()) { shown == real }
+      and if counts_as_complete(limited.outputs[at], shown.ending()) { shown == real }
   }
 
   source = Flow { records, fault }

@@ -2,7 +2,7 @@
 import file_details
 import io
 import server/scenarios { CommandResult, run_command }
-import ./scenes { expect_refusal, names_in, partial, refused, run_on, text_of, whole, with_tool }
+import ./scenes { complete, expect_refusal, names_in, partial, refused, run_on, text_of, with_tool }
 
 const orders_pipe = """
   paid = s | filter status == "paid"
@@ -40,7 +40,10 @@ fn run_night(night: Size) -> CommandResult {
 test "--into writes a file for each output, and sums them up" with scenarios {
   with_tool(() => {
     expect run_night(0) == CommandResult {
-      stdout: whole("first", 2) + whole("unit", 3) + whole("spend", 2) + whole("huge", 0),
+      stdout: complete("first", 2)
+        + complete("unit", 3)
+        + complete("spend", 2)
+        + complete("huge", 0),
     }
 
     expect names_in("out/tables") == ["first.jsonl", "huge.jsonl", "spend.jsonl", "unit.jsonl"]
@@ -56,7 +59,10 @@ test "an output that's cut short stays partial, and holds no other back" with sc
     _ = run_night(0)
     expect run_night(1) == CommandResult {
       exit_code: 1,
-      stdout: whole("first", 2) + partial("unit", 1) + whole("spend", 2) + whole("huge", 1),
+      stdout: complete("first", 2)
+        + partial("unit", 1)
+        + complete("spend", 2)
+        + complete("huge", 1),
       stderr: """
         fuse: unit stopped after 1 record: total / count divides by zero
           in the record {nights[1][1]}
@@ -66,7 +72,7 @@ test "an output that's cut short stays partial, and holds no other back" with sc
 
     expect run_night(2) == CommandResult {
       exit_code: 2,
-      stdout: whole("first", 2) + partial("unit", 3) + partial("spend", 0) + partial("huge", 0),
+      stdout: complete("first", 2) + partial("unit", 3) + partial("spend", 0) + partial("huge", 0),
       stderr: run_on("run p.pipe", orders_pipe, nights[2]).stderr,
     }
 
@@ -89,7 +95,7 @@ test "--into with --output writes one file, and may read another in the folder" 
     _ = run_night(2)
     before = ["first.jsonl", "unit.jsonl.partial"].map(name => text_of("out/tables/{name}"))
     expect run_command("run p.pipe out/tables/first.jsonl --into out/tables --output spend")
-      == CommandResult { stdout: whole("spend", 1) }
+      == CommandResult { stdout: complete("spend", 1) }
     expect text_of("out/tables/spend.jsonl") == `{"customer":"d","spent":10.25} `
     expect names_in("out/tables")
       == ["first.jsonl", "huge.jsonl.partial", "spend.jsonl", "unit.jsonl.partial"]
@@ -102,7 +108,7 @@ test "--into doesn't read a source that no output needs" with scenarios {
     scenarios.write_file("p.pipe", "source s output a = s | limit 0")
     silent = scenarios.start_command("run p.pipe --into out")
     expect silent.wait_for_exit(1s) == 0
-    expect silent.stdout() == whole("a", 0) and silent.stderr() == ""
+    expect silent.stdout() == complete("a", 0) and silent.stderr() == ""
   })
 }
 
@@ -116,7 +122,7 @@ test "a file keeps the permissions of the one that it replaces" with scenarios {
     })
 
     expect run_command("run ratio.pipe --into out", input: `{"n":0}`).stdout
-      == partial("ratio", 0) + whole("s", 1)
+      == partial("ratio", 0) + complete("s", 1)
     expect text_of("out/s.jsonl") == `{"n":0} `
     scenarios.main_host().run_function(() => {
       expect file_details.metadata("out/s.jsonl", follow: false)?.mode == mode
@@ -125,7 +131,7 @@ test "a file keeps the permissions of the one that it replaces" with scenarios {
   })
 }
 
-test "whatever fails, each file is the old one or the whole new one" with scenarios {
+test "whatever fails, each file is the old one or the complete new one" with scenarios {
   with_tool(() => {
     scenarios.write_file(
       "p.pipe",
@@ -148,7 +154,7 @@ test "whatever fails, each file is the old one or the whole new one" with scenar
       text = text_of("out/{name}.jsonl")
       if not done.stdout.contains("\"output\":\"{name}\"") {
         expect done.exit_code != 0 and (text == "old " or text == new)
-      } else if done.stdout.contains(whole(name, 2)) {
+      } else if done.stdout.contains(complete(name, 2)) {
         expect text == new and text_of("out/{name}.jsonl.partial") is none
       } else {
         so_far = text_of("out/{name}.jsonl.partial") else panic("the partial file is missing")
@@ -158,7 +164,7 @@ test "whatever fails, each file is the old one or the whole new one" with scenar
     }
 
     expect run_command("run p.pipe in.jsonl --into out").stdout
-      == whole("s", 2) + partial("cut", 1) + whole("a", 2)
+      == complete("s", 2) + partial("cut", 1) + complete("a", 2)
   })
 }
 
@@ -223,13 +229,13 @@ test "a run keeps others out of its folder until it ends or is killed" with scen
     scenarios.wait(1s)
     expect_refusal("run ratio.pipe --into out", "fuse: another run is still writing into out")
     expect_refusal("run first.pipe --into ./out", "fuse: another run is still writing into ./out")
-    expect run_command("run first.pipe --into out/inner").stdout == whole("first", 0)
+    expect run_command("run first.pipe --into out/inner").stdout == complete("first", 0)
 
     if is_killed { slow.signal(:kill) } else { slow.close_input() }
     _ = slow.wait_for_exit(1s)
     expect scenarios.read_file("out/s.jsonl") == if is_killed { none } else { so_far }
     expect run_command("run ratio.pipe --into out", input: `{"n":2}`)
-      == CommandResult { stdout: whole("ratio", 1) + whole("s", 1) }
+      == CommandResult { stdout: complete("ratio", 1) + complete("s", 1) }
     expect text_of("out/s.jsonl") == `{"n":2} `
   })
 }

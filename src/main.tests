@@ -149,7 +149,7 @@ test "run reads no further than it has to" with scenarios {
   })
 }
 
-test "a failed step is reported, and the other outputs are whole" with scenarios {
+test "a failed step is reported, and the other outputs are complete" with scenarios {
   with_tool(() => {
     expect run_command("run ratio.pipe", input: "\{\"n\":2}\n\{\"n\":0}\n\{}\n") == CommandResult {
       exit_code: 1,

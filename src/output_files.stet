@@ -27,7 +27,7 @@ type OutputFile {
 }
   claim @ending.count == @given.size
 
-fn OutputFile.whole_name(self) -> Text { "{@output}.jsonl" }
+fn OutputFile.complete_name(self) -> Text { "{@output}.jsonl" }
 fn OutputFile.partial_name(self) -> Text { "{@output}.jsonl.partial" }
 
 // An output that `--first` stopped may have had more records to come.
@@ -41,8 +41,8 @@ fn OutputFile.create(edit self, folder: io.Folder) {
   claim before io.Folder.create_new(_, name, _, _, _) { name == (old self).partial_name() }
 
   folder.remove(@partial_name(), durable: false)
-  whole_name = @whole_name()
-  replacing: Str? = if folder.stat(whole_name)?.kind == :file { whole_name } else { none }
+  complete_name = @complete_name()
+  replacing: Str? = if folder.stat(complete_name)?.kind == :file { complete_name } else { none }
   file = folder.create_new(@partial_name(), replacing)
   mode = file_details.metadata_of(file).mode
   if (mode & owner_read_write) != owner_read_write {
@@ -92,7 +92,7 @@ pub data Outcome is Json { output: Text, file: Text, records: Size, complete: Bo
 fn OutputFile.outcome(self, output: Output) -> Outcome {
   Outcome {
     output: @output,
-    file: if @is_complete(output) { @whole_name() } else { @partial_name() },
+    file: if @is_complete(output) { @complete_name() } else { @partial_name() },
     records: @ending.count,
     complete: @is_complete(output),
   }
@@ -168,7 +168,7 @@ pub fn OutputFiles.create(path: Path, outputs: [Output], inputs: [cli.File]) -> 
   folder = io.Folder.open_or_create(path)
   lock = folder.lock(0s) catch io.Error { reason: :busy, .. } { fail Clash.other_run(folder.name) }
   for file in files {
-    check_replaceable(folder, path, file.whole_name(), inputs)
+    check_replaceable(folder, path, file.complete_name(), inputs)
     check_replaceable(folder, path, file.partial_name(), inputs)
   }
 
@@ -207,7 +207,7 @@ pub OutputFiles is Sink {
 
 pub fn OutputFiles.endings(self) -> List<Ending> { @files.map(file => file.ending) }
 
-pub spec fn is_whole(output: Output, ending: Ending) -> Bool {
+pub spec fn counts_as_complete(output: Output, ending: Ending) -> Bool {
   ending.fault is none and if output.stops_at is some(count) { ending.count != count } else { true }
 }
 
@@ -220,7 +220,9 @@ pub fn OutputFiles.finish(take self, outputs: [Output]) -> List<Outcome> {
   // A file is only replaced by its own output, and only if no fault or `--first` cut that short.
   claim before io.Folder.rename(_, from, to, _, _) {
     any at, file in old @files {
-      is_whole(outputs[at], file.ending) and from == file.partial_name() and to == file.whole_name()
+      counts_as_complete(outputs[at], file.ending)
+        and from == file.partial_name()
+        and to == file.complete_name()
     }
   }
 
@@ -236,14 +238,14 @@ pub fn OutputFiles.finish(take self, outputs: [Output]) -> List<Outcome> {
   // No complete output is held back.
   claim if succeeds {
     io.Folder.rename never failed
-      and io.Folder.rename.calls.size
-        == range_list(0, outputs.size).count(at => is_whole(outputs[at], (old @files)[at].ending))
+      and io.Folder.rename.calls.size == range_list(0, outputs.size)
+        .count(at => counts_as_complete(outputs[at], (old @files)[at].ending))
   }
 
   for edit file in @files { file.save(@folder) }
   for at, file in @files {
     if file.is_complete(outputs[at]) {
-      @folder.rename(file.partial_name(), file.whole_name(), durable: false)
+      @folder.rename(file.partial_name(), file.complete_name(), durable: false)
     }
   }
 

@@ -2,7 +2,9 @@
 import file_details
 import io
 import server/scenarios { CommandResult, run_command }
-import ./scenes { dated_orders, expect_refusal, orders, refused, run_on, text_of, whole, with_tool }
+import ./scenes {
+  complete, dated_orders, expect_refusal, orders, refused, run_on, text_of, with_tool,
+}
 
 test "input that can't be used is refused, with its place" with scenarios {
   with_tool(() => {
@@ -154,7 +156,7 @@ test "a file where the folder goes, or a folder where a file goes, is refused" w
     scenarios.write_file("out/{name}/x", "")
     scenarios.remove_file("out/{name}/x")
     expect_refusal("run ratio.pipe --into out", "fuse: out/{name}: it's a folder")
-    expect run_command("run ratio.pipe --into out -o ratio").stdout == whole("ratio", 0)
+    expect run_command("run ratio.pipe --into out -o ratio").stdout == complete("ratio", 0)
   })
 }
 
@@ -189,7 +191,7 @@ test "a link at an output's name is replaced, unless it leads to an input" with 
       expect_refusal("run first.pipe {path} --into out", message)
     }
 
-    expect run_command("run out/link.pipe --into out", input: "\{}").stdout == whole("first", 1)
+    expect run_command("run out/link.pipe --into out", input: "\{}").stdout == complete("first", 1)
     expect text_of("out/first.jsonl") == "\{} " and text_of("out/other") == "kept"
     expect scenarios.read_file_bytes("orders.jsonl") == orders
   })
@@ -203,7 +205,7 @@ test "names that differ only in case are refused, if both would be written" with
       "fuse: the outputs Paid and pAID differ only in case, so on some disks they'd be one file",
     )
 
-    expect run_command("run p.pipe --into out -o pAID").stdout == whole("pAID", 0)
+    expect run_command("run p.pipe --into out -o pAID").stdout == complete("pAID", 0)
     expect run_command("run p.pipe").stdout == "# Paid\n# s\n# pAID\n"
 
     scenarios.write_file("p.pipe", "source s output Paid = s | limit 1 output paid = s")

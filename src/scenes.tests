@@ -39,7 +39,7 @@ pub fn expect_refusal(command: Str, message: Str) {
 }
 
 // These two are lines of the summary that --into prints.
-pub fn whole(name: Str, count: Int) -> Text {
+pub fn complete(name: Str, count: Int) -> Text {
   "\{\"output\":\"{name}\",\"file\":\"{name}.jsonl\",\"records\":{count},\"complete\":true}\n"
 }
 

@@ -54,12 +54,12 @@ def check_into(case, outputs, *options, stopped=()):
     `stopped` names the outputs that --first stops."""
     files, summary = files_in_folder(), ""
     for name, (records, failed_on) in outputs.items():
-        is_whole = failed_on is None and name not in stopped
-        assert not is_whole or outputs[name] == case.outputs[name]
-        file = f"{name}.jsonl" if is_whole else f"{name}.jsonl.partial"
+        is_complete = failed_on is None and name not in stopped
+        assert not is_complete or outputs[name] == case.outputs[name]
+        file = f"{name}.jsonl" if is_complete else f"{name}.jsonl.partial"
         files.pop(f"{name}.jsonl.partial", None)
         files[file] = "".join(to_json(record) + "\n" for record in records)
-        line = {"output": name, "file": file, "records": len(records), "complete": is_whole}
+        line = {"output": name, "file": file, "records": len(records), "complete": is_complete}
         summary += json.dumps(line, separators=(",", ":")) + "\n"
     done = fuse(case, "run", "--into", "tables", *options)
     assert done.stdout == summary, f"\n{done.stdout}\nin place of\n{summary}"

@@ -22,7 +22,7 @@ printf '%s\n' '{}' '{}' | diff - made/tables/b.jsonl
 mkdir before
 cp made/tables/* before
 
-# It stops for --first too, and then only a whole output replaces its file.
+# It stops for --first too, and then only a complete output replaces its file.
 yes '{}' | timeout 60 "$PROGRAM" run few.pipe --first 1 --into made/tables > out
 echo '{}' | diff - made/tables/b.jsonl.partial
 diff -x '*.partial' before made/tables
