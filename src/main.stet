@@ -180,8 +180,8 @@ fn run_into(
 ) -> u8 {
   // The files that get their names are those of one proved run, and so is the exit code.
   claim run_while_reading.calls.size <= 1
-  claim before OutputFiles.finish(finished, outputs) {
-    outputs == pipeline.outputs
+  claim before OutputFiles.finish(finished) {
+    finished.outputs() == pipeline.outputs
       and any run_while_reading<OutputFiles>(given, _, written) returned _ {
         given == pipeline and written.emitted() == finished.emitted()
       }
@@ -207,7 +207,7 @@ fn run_into(
   var files = OutputFiles.create(folder.path(), pipeline.outputs, inputs)
   _ = run_while_reading(pipeline, edit source, edit files)
   endings = files.endings()
-  outcomes = files.finish(pipeline.outputs)
+  outcomes = files.finish()
   io.with_stdout(add => for outcome in outcomes { add("{json.encode(outcome)}\n") })
   faults.report(pipeline.outputs, endings)
 }

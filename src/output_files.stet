@@ -18,7 +18,7 @@ const owner_read_write = 0o600
 // `pending` is the lines that come after the `written_bytes` in the partial file. `final_mode` is
 // for permissions that it can't have until it's written, such as those of a read-only file.
 type OutputFile {
-  output: Text,
+  output: Output,
   ending: Ending = Ending { count: 0, fault: none },
   written_bytes: Size = 0,
   pending: Text = "",
@@ -27,12 +27,12 @@ type OutputFile {
 }
   claim @ending.count == @given.size
 
-fn OutputFile.complete_name(self) -> Text { "{@output}.jsonl" }
-fn OutputFile.partial_name(self) -> Text { "{@output}.jsonl.partial" }
+fn OutputFile.complete_name(self) -> Text { "{@output.name}.jsonl" }
+fn OutputFile.partial_name(self) -> Text { "{@output.name}.jsonl.partial" }
 
 // An output that `--first` stopped may have had more records to come.
-fn OutputFile.is_complete(self, output: Output) -> Bool {
-  @ending.fault is none and output.stops_at != @ending.count
+fn OutputFile.is_complete(self) -> Bool {
+  @ending.fault is none and @output.stops_at != @ending.count
 }
 
 // An old partial file is removed and not emptied, since it may be a link to some other file.
@@ -89,12 +89,12 @@ fn OutputFile.save(edit self, folder: io.Folder) {
 // What became of an output, as a line of the summary.
 pub data Outcome is Json { output: Text, file: Text, records: Size, complete: Bool }
 
-fn OutputFile.outcome(self, output: Output) -> Outcome {
+fn OutputFile.outcome(self) -> Outcome {
   Outcome {
-    output: @output,
-    file: if @is_complete(output) { @complete_name() } else { @partial_name() },
+    output: @output.name,
+    file: if @is_complete() { @complete_name() } else { @partial_name() },
     records: @ending.count,
-    complete: @is_complete(output),
+    complete: @is_complete(),
   }
 }
 
@@ -164,7 +164,7 @@ pub fn OutputFiles.create(path: Path, outputs: [Output], inputs: [cli.File]) -> 
   claim if fails Clash { OutputFile.create never called }
 
   check_names_differ(outputs)
-  var files = outputs.map(output => OutputFile { output: output.name })
+  var files = outputs.map(output => OutputFile { output })
   folder = io.Folder.open_or_create(path)
   lock = folder.lock(0s) catch io.Error { reason: :busy, .. } { fail Clash.other_run(folder.name) }
   for file in files {
@@ -205,6 +205,8 @@ pub OutputFiles is Sink {
   fn end(edit self, output: Size, fault: Fault?) { @files[output].ending.fault = fault }
 }
 
+pub spec fn OutputFiles.outputs(self) -> [Output] { @files.map(file => file.output) }
+
 pub fn OutputFiles.endings(self) -> List<Ending> { @files.map(file => file.ending) }
 
 pub spec fn counts_as_complete(output: Output, ending: Ending) -> Bool {
@@ -212,15 +214,12 @@ pub spec fn counts_as_complete(output: Output, ending: Ending) -> Bool {
 }
 
 // Gives each complete output its name, once every output has ended. All the files are on the disk
-// first, so that a failed write replaces none of the old ones. `outputs` are those given to
-// `create`.
-pub fn OutputFiles.finish(take self, outputs: [Output]) -> List<Outcome> {
-  require outputs.size == @files.size
-
+// first, so that a failed write replaces none of the old ones.
+pub fn OutputFiles.finish(take self) -> List<Outcome> {
   // A file is only replaced by its own output, and only if no fault or `--first` cut that short.
   claim before io.Folder.rename(_, from, to, _, _) {
-    any at, file in old @files {
-      counts_as_complete(outputs[at], file.ending)
+    any file in old @files {
+      counts_as_complete(file.output, file.ending)
         and from == file.partial_name()
         and to == file.complete_name()
     }
@@ -238,17 +237,17 @@ pub fn OutputFiles.finish(take self, outputs: [Output]) -> List<Outcome> {
   // No complete output is held back.
   claim if succeeds {
     io.Folder.rename never failed
-      and io.Folder.rename.calls.size == range_list(0, outputs.size)
-        .count(at => counts_as_complete(outputs[at], (old @files)[at].ending))
+      and io.Folder.rename.calls.size
+        == (old @files).count(file => counts_as_complete(file.output, file.ending))
   }
 
   for edit file in @files { file.save(@folder) }
-  for at, file in @files {
-    if file.is_complete(outputs[at]) {
+  for file in @files {
+    if file.is_complete() {
       @folder.rename(file.partial_name(), file.complete_name(), durable: false)
     }
   }
 
   @folder.sync()
-  List.filled_by(@files.size, at => @files[at].outcome(outputs[at]))
+  @files.map(file => file.outcome())
 }
