@@ -2,21 +2,12 @@
 """Checks `run` and `compare` of the built program, $PROGRAM, against model.py on random pipelines.
 The plain and fused versions share each step's code, so only this can tell that both are wrong."""
 import json
-import os
 import re
-import subprocess
 import sys
 from pathlib import Path
 
 from mixed_cases import mixed_case
-from model import BAD_LINE, allows_more, first, to_json
-
-
-def fuse(case, command, *options):
-    return subprocess.run(
-        [os.environ["PROGRAM"], command, "case.pipe", *options],
-        input=case.input, capture_output=True, encoding="utf-8", errors="surrogateescape",
-    )
+from model import BAD_LINE, allows_more, as_lines, as_printed, first, to_json
 
 
 def bad_line_report(case):
@@ -37,10 +28,7 @@ def check_failures(case, done, outputs):
 
 
 def check_run(case, done, outputs):
-    expected = ""
-    for name, stream in outputs.items():
-        expected += f"# {name}\n" if len(outputs) > 1 else ""
-        expected += "".join(to_json(record) + "\n" for record in stream.records)
+    expected = as_printed(outputs)
     assert done.stdout == expected, f"\n{done.stdout}\nin place of\n{expected}"
     check_failures(case, done, outputs)
 
@@ -58,10 +46,10 @@ def check_into(case, outputs, *options, stopped=()):
         assert not is_complete or outputs[name] == case.outputs[name]
         file = f"{name}.jsonl" if is_complete else f"{name}.jsonl.partial"
         files.pop(f"{name}.jsonl.partial", None)
-        files[file] = "".join(to_json(record) + "\n" for record in records)
+        files[file] = as_lines(records)
         line = {"output": name, "file": file, "records": len(records), "complete": is_complete}
         summary += json.dumps(line, separators=(",", ":")) + "\n"
-    done = fuse(case, "run", "--into", "tables", *options)
+    done = case.fuse("run", "--into", "tables", *options)
     assert done.stdout == summary, f"\n{done.stdout}\nin place of\n{summary}"
     assert files_in_folder() == files, f"\n{files_in_folder()}\nin place of\n{files}"
     check_failures(case, done, outputs)
@@ -70,9 +58,9 @@ def check_into(case, outputs, *options, stopped=()):
 def check_first(case, count):
     option = f"--first={count}"
     outputs = {name: first(count, stream) for name, stream in case.outputs.items()}
-    check_run(case, fuse(case, "run", option), outputs)
+    check_run(case, case.fuse("run", option), outputs)
     name = list(outputs)[-1]
-    check_run(case, fuse(case, "run", option, "--output", name), {name: outputs[name]})
+    check_run(case, case.fuse("run", option, "--output", name), {name: outputs[name]})
     stopped = [
         name for name, stream in outputs.items()
         if len(stream.records) == count and allows_more(count, case.chains[name])
@@ -88,13 +76,11 @@ def check_compare(case, done):
 
 
 def check(case):
-    with open("case.pipe", "w", encoding="utf-8") as file:
-        file.write(case.pipeline)
-    check_run(case, fuse(case, "run"), case.outputs)
-    check_compare(case, fuse(case, "compare"))
+    check_run(case, case.fuse("run"), case.outputs)
+    check_compare(case, case.fuse("compare"))
     check_into(case, case.outputs)
     for name, stream in case.outputs.items():
-        check_run(case, fuse(case, "run", "--output", name), {name: stream})
+        check_run(case, case.fuse("run", "--output", name), {name: stream})
 
 
 def check_cases(has_bad_line):

@@ -2,9 +2,9 @@
 """Checks that in the built program, $PROGRAM, a lookup gives the right answer and takes about as
 long in a large table as in a small one, wherever the table comes from and whichever step has it."""
 import json
-import os
 import resource
-import subprocess
+
+import program
 
 LOOKUPS = 200_000
 SMALL, LARGE = 10, 50_000
@@ -65,17 +65,16 @@ def write_input(size):
 
 
 def seconds_for(step, entry, size):
-    with open("case.pipe", "w") as file:
-        file.write(f"""
-            source s output a = s
-              | map {{keys, by_id, inner, merged: {{**by_id, other: 1}}, whole: it}}
-              | flatten keys | map {{**keys, by_id, inner, merged, whole}}
-              | {step.replace("%s", listed(entry, size))}
-              | group {{found: count(), most: max(n)}}""")
+    pipeline = f"""
+        source s output a = s
+          | map {{keys, by_id, inner, merged: {{**by_id, other: 1}}, whole: it}}
+          | flatten keys | map {{**keys, by_id, inner, merged, whole}}
+          | {step.replace("%s", listed(entry, size))}
+          | group {{found: count(), most: max(n)}}"""
     before = cpu_seconds_so_far()
-    command = [os.environ["PROGRAM"], "run", "case.pipe", f"{size}.jsonl"]
-    printed = subprocess.run(command, stdout=subprocess.PIPE, check=True, timeout=60).stdout
-    assert json.loads(printed) == {"found": LOOKUPS // 2, "most": size - 1}, printed
+    done = program.run(pipeline, "run", f"{size}.jsonl", timeout=60)
+    assert done.returncode == 0, done.stderr
+    assert json.loads(done.stdout) == {"found": LOOKUPS // 2, "most": size - 1}, done.stdout
     return cpu_seconds_so_far() - before
 
 

@@ -7,6 +7,8 @@ import os
 import subprocess
 import sys
 
+import program
+
 RECORDS = 400_000
 
 # Holding the records takes over ten times this.
@@ -79,10 +81,8 @@ PASSING = [
 
 
 def peak_mb(line_count, statements, *options):
-    with open("case.pipe", "w") as file:
-        file.write(f"source s {statements}")
-    command = [os.environ["PROGRAM"], "run", "case.pipe", "records.jsonl", *options]
-    with subprocess.Popen(command, stdout=subprocess.PIPE, stderr=subprocess.DEVNULL) as child:
+    arguments = f"source s {statements}", "run", "records.jsonl", *options
+    with program.start(*arguments, stdout=subprocess.PIPE, stderr=subprocess.DEVNULL) as child:
         assert sum(1 for _ in child.stdout) == line_count, statements
         usage = os.wait4(child.pid, 0)[2]
     return usage.ru_maxrss / (2**20 if sys.platform == "darwin" else 2**10)

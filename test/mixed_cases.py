@@ -5,6 +5,7 @@ import random
 from typing import NamedTuple
 
 import model
+import program
 
 # What a field may hold in the input, as JSON. Several of these are one value, spelled in two ways.
 SAMPLES = {
@@ -76,6 +77,9 @@ class Case(NamedTuple):
     outputs: dict  # The model's stream for each output's name.
     chains: dict  # The steps that lead to each output.
     bad_line: int = None  # The number of the input's first bad line.
+
+    def fuse(self, command, *options):
+        return program.run(self.pipeline, command, *options, input=self.input)
 
 
 def step_text(step):

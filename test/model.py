@@ -264,6 +264,18 @@ def apply(step, stream):
     return Stream(passed_on(step, records), failed_on)
 
 
+def as_lines(records):
+    return "".join(to_json(record) + "\n" for record in records)
+
+
+def as_printed(outputs):
+    """What `run` prints, given the stream for each output's name."""
+    return "".join(
+        (f"# {name}\n" if len(outputs) > 1 else "") + as_lines(stream.records)
+        for name, stream in outputs.items()
+    )
+
+
 def first(count, stream):
     """What `--first` shows of an output. A failure after that many records doesn't count."""
     return Stream(stream.records[:count]) if len(stream.records) >= count else stream

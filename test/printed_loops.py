@@ -3,15 +3,13 @@
 Python parses them, and they're run here with model.py's rules for expressions."""
 import ast
 import json
-import os
 import random
 import re
-import subprocess
 from collections import Counter
 
 import model
 from mixed_cases import Case, mixed_case, step_text
-from model import Failure, Stream, of_kind, rank, to_json
+from model import Failure, Stream, as_printed, of_kind, rank
 
 
 def running(rows):
@@ -122,7 +120,7 @@ class PrintedRun:
     def __init__(self, listing, case):
         self.lines, self.input = listing.split("\n"), case.input
         self.variables = {word: word for word in WORDS}
-        self.outputs = {name: [] for name in case.outputs}
+        self.outputs = {name: Stream([]) for name in case.outputs}
         self.runs, self.records_read, self.has_failed = Counter(), 0, False
         try:
             self.run_all(ast.parse(listing).body)
@@ -184,50 +182,38 @@ class PrintedRun:
             getattr(self.variables[function.value.id], function.attr)(*arguments)
         else:
             assert function.id == "emit"
-            self.outputs[arguments[0]].append(arguments[1])
+            self.outputs[arguments[0]].records.append(arguments[1])
 
 
-def fuse(command, case):
-    is_failure = command != "compile" and any(s.failed_on is not None for s in case.outputs.values())
-    done = subprocess.run(
-        [os.environ["PROGRAM"], command, "case.pipe"],
-        input=case.input, capture_output=True, encoding="utf-8",
-    )
-    assert done.returncode == int(is_failure), done.stderr
+def has_failure(case):
+    return any(stream.failed_on is not None for stream in case.outputs.values())
+
+
+def printed_by(case, command):
+    done = case.fuse(command)
+    assert done.returncode == int(command != "compile" and has_failure(case)), done.stderr
     return done.stdout
 
 
-def as_printed(outputs):
-    text = ""
-    for name, rows in outputs.items():
-        text += f"# {name}\n" if len(outputs) > 1 else ""
-        text += "".join(to_json(row) + "\n" for row in rows)
-    return text
-
-
 def check(case):
-    with open("case.pipe", "w", encoding="utf-8") as file:
-        file.write(case.pipeline)
-    expected = {name: stream.records for name, stream in case.outputs.items()}
-    assert fuse("run", case) == as_printed(expected), "run differs from the model"
+    assert printed_by(case, "run") == as_printed(case.outputs), "run differs from the model"
 
-    listing, explanation = re.split(r"\n(?=\d+ steps? became)", fuse("compile", case))
+    listing, explanation = re.split(r"\n(?=\d+ steps? became)", printed_by(case, "compile"))
     buffers = re.findall(r"(?m)^(\w+) = (?:SortBuffer|Groups|OneGroup)", listing)
     explained = re.findall(r"(?m)^Buffer (\w+)", explanation)
     assert sorted(buffers) == sorted(explained), "a buffer isn't explained"
 
     printed = PrintedRun(listing, case)
-    is_failure = any(stream.failed_on is not None for stream in case.outputs.values())
-    assert printed.has_failed == is_failure, "only one of the printed loops and the model fails"
-    if is_failure and len(expected) > 1:
+    assert printed.has_failed == has_failure(case), "only one of the printed loops and the model fails"
+    if has_failure(case) and len(case.outputs) > 1:
         # The failure stopped every output here, so try each in a pipeline of its own.
         for name, steps in case.chains.items():
             pipeline = f"source s0 output {name} = s0" + "".join(f"\n| {step_text(s)}" for s in steps)
             check(case._replace(pipeline=pipeline, outputs={name: case.outputs[name]}))
         return
-    assert as_printed(printed.outputs) == as_printed(expected), "the printed loops differ"
+    assert as_printed(printed.outputs) == as_printed(case.outputs), "the printed loops differ"
 
-    comparison = fuse("compare", case)
+    comparison = printed_by(case, "compare")
     assert f"read {printed.records_read} of" in comparison, "the printed loops read another amount"
     steps = re.findall(r"(?m)^ *(\d+)  .* (\d+) +(\d+) +\d+ +\d+$", comparison)
     assert len(steps) == case.pipeline.count("|")

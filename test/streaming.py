@@ -4,9 +4,10 @@ for more input, ends when they have nowhere to go, and says if it couldn't read 
 import os
 import signal
 import subprocess
-from subprocess import PIPE
+from subprocess import DEVNULL, PIPE
 
 import model
+import program
 from mixed_cases import mixed_case
 
 # If the program holds a record back, or doesn't end, this script would wait forever.
@@ -17,11 +18,9 @@ def give_up(*_):
     raise TimeoutError("the program kept this script waiting")
 
 
-def start(pipeline, *arguments, **streams):
-    with open("stream.pipe", "w", encoding="utf-8") as file:
-        file.write(pipeline)
+def start_with_alarm(pipeline, *arguments, **streams):
     signal.alarm(WAIT_SECONDS)
-    return subprocess.Popen([os.environ["PROGRAM"], "run", "stream.pipe", *arguments], **streams)
+    return program.start(pipeline, "run", *arguments, **streams)
 
 
 def ready(steps, lines):
@@ -36,7 +35,7 @@ def ready(steps, lines):
 def check_prompt(case, name, has_named_pipe):
     """Gives the program one line at a time, and returns how many records came back."""
     arguments = ["records.fifo"] * has_named_pipe + ["--output", name]
-    child = start(case.pipeline, *arguments, stdin=PIPE, stdout=PIPE, stderr=subprocess.DEVNULL)
+    child = start_with_alarm(case.pipeline, *arguments, stdin=PIPE, stdout=PIPE, stderr=DEVNULL)
     lines, printed = case.input.split("\n")[:-1], []
     try:
         with open("records.fifo", "r+b", buffering=0) if has_named_pipe else child.stdin as source:
@@ -62,7 +61,7 @@ def check_ending(chain):
     for is_disk_full in [False, True][: 1 + os.path.exists("/dev/full")]:
         endless = subprocess.Popen(["yes", "{}"], stdout=PIPE)
         output = open("/dev/full", "wb") if is_disk_full else PIPE
-        child = start(pipeline, stdin=endless.stdout, stdout=output, stderr=PIPE)
+        child = start_with_alarm(pipeline, stdin=endless.stdout, stdout=output, stderr=PIPE)
         try:
             if not is_disk_full:
                 assert child.stdout.readline().startswith(b"{")
@@ -81,7 +80,8 @@ def check_failed_read():
     """The file is emptied while the program waits for its output to be read."""
     with open("shrinking.jsonl", "w") as file:
         file.write("{}\n" * 1_000_000)
-    child = start("source s output s", "shrinking.jsonl", stdout=PIPE, stderr=PIPE, text=True)
+    pipeline = "source s output s"
+    child = start_with_alarm(pipeline, "shrinking.jsonl", stdout=PIPE, stderr=PIPE, text=True)
     first = child.stdout.readline()
     os.truncate("shrinking.jsonl", 0)
     lines = [first, *child.stdout]
