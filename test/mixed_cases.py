@@ -170,31 +170,37 @@ class Generator(random.Random):
         return kind, keys, self.totals(["x", "y"][: self.randrange(3)], aggregates + ["collect"])
 
 
+def draw_pipeline(rng, draw_steps, text_of, most_names, output_chance):
+    """Each name adds some steps to an earlier one. Returns the pipeline's text, and the steps that
+    lead to each output."""
+    lines, chains, outputs = ["source s0"], [[]], {}
+    last = rng.randint(1, most_names)
+    for number in range(1, last + 1):
+        start, added = rng.randrange(number), draw_steps()
+        lines += [f"s{number} = s{start}", *(f"  | {text_of(step)}" for step in added)]
+        chains.append(chains[start] + added)
+        if number == last or rng.random() < output_chance:
+            lines.append(f"output s{number}")
+            outputs[f"s{number}"] = chains[-1]
+    return "\n".join(lines), outputs
+
+
 def mixed_case(seed, has_bad_line=False):
     rng = Generator(seed)
     records = [rng.record(number) for number in range(rng.choice([0, 1, 4, 8, 8, 12, 25]))]
-    streams, chains = [model.Stream([model.from_json(record) for record in records])], [[]]
+    source = model.Stream([model.from_json(record) for record in records])
     bad_line = rng.randint(1, len(records) + 1) if has_bad_line else None
     if bad_line:
-        streams[0] = model.Stream(streams[0].records[: bad_line - 1], model.BAD_LINE)
+        source = model.Stream(source.records[: bad_line - 1], model.BAD_LINE)
         for line in rng.choices(BAD_LINES, k=rng.randint(1, 2)):
             records.insert(bad_line - 1, line)
-    case = Case("", "".join(record + "\n" for record in records), {}, {}, bad_line)
 
     # There are few steps to choose from, so that chains often begin alike.
-    steps, lines = [rng.step() for _ in range(5)], ["source s0"]
-    last = rng.randint(1, 6)
-    for number in range(1, last + 1):
-        start = rng.randrange(number)
-        stream, added = streams[start], rng.choices(steps, k=rng.randint(0, 2))
-        added += [("limit", 4)] * (rng.random() < 0.3)
-        lines.append(f"s{number} = s{start}")
-        for step in added:
-            lines.append(f"  | {step_text(step)}")
-            stream = model.apply(step, stream)
-        streams.append(stream)
-        chains.append(chains[start] + added)
-        if number == last or rng.random() < 0.6:
-            lines.append(f"output s{number}")
-            case.outputs[f"s{number}"], case.chains[f"s{number}"] = stream, chains[-1]
-    return case._replace(pipeline="\n".join(lines))
+    steps = [rng.step() for _ in range(5)]
+
+    def draw_steps():
+        return rng.choices(steps, k=rng.randint(0, 2)) + [("limit", 4)] * (rng.random() < 0.3)
+
+    pipeline, chains = draw_pipeline(rng, draw_steps, step_text, most_names=6, output_chance=0.6)
+    outputs = {name: model.apply_all(chain, source) for name, chain in chains.items()}
+    return Case(pipeline, "".join(record + "\n" for record in records), outputs, chains, bad_line)

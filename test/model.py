@@ -264,6 +264,12 @@ def apply(step, stream):
     return Stream(passed_on(step, records), failed_on)
 
 
+def apply_all(steps, stream):
+    for step in steps:
+        stream = apply(step, stream)
+    return stream
+
+
 def as_lines(records):
     return "".join(to_json(record) + "\n" for record in records)
 

@@ -8,7 +8,7 @@ import re
 from collections import Counter
 
 import model
-from mixed_cases import Case, mixed_case, step_text
+from mixed_cases import Case, draw_pipeline, mixed_case, step_text
 from model import Failure, Stream, as_printed, of_kind, rank
 
 
@@ -45,23 +45,19 @@ def whole_number_case(seed):
     """These have longer chains and more limits than the mixed cases, and no step fails."""
     rng = random.Random(seed)
     source = [{"id": at, "n": rng.randrange(7)} for at in range(rng.randrange(13))]
-    lines, streams, outputs = ["source s0"], [source], {}
-    last = rng.randint(1, 7)
-    for number in range(1, last + 1):
-        start = rng.randrange(number)
-        rows = streams[start]
-        lines.append(f"s{number} = s{start}")
-        for step in rng.choices(list(STEPS), k=rng.randrange(4)):
-            lines.append(f"  | {step}")
+
+    def draw_steps():
+        # A loop only breaks if all of its branches have limits.
+        return rng.choices(list(STEPS), k=rng.randrange(4)) + ["limit 5"] * (rng.random() < 0.4)
+
+    pipeline, chains = draw_pipeline(rng, draw_steps, str, most_names=7, output_chance=0.5)
+    outputs = {}
+    for name, chain in chains.items():
+        rows = source
+        for step in chain:
             rows = STEPS[step](rows)
-        if rng.random() < 0.4:
-            lines.append("  | limit 5")  # A loop only breaks if all of its branches have limits.
-            rows = rows[:5]
-        streams.append(rows)
-        if number == last or rng.random() < 0.5:
-            lines.append(f"output s{number}")
-            outputs[f"s{number}"] = Stream(model.from_json(json.dumps(rows)))
-    return Case("\n".join(lines), "".join(json.dumps(row) + "\n" for row in source), outputs, {})
+        outputs[name] = Stream(model.from_json(json.dumps(rows)))
+    return Case(pipeline, "".join(json.dumps(row) + "\n" for row in source), outputs, {})
 
 
 class Totals(dict):

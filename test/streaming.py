@@ -25,9 +25,8 @@ def start_with_alarm(pipeline, *arguments, **streams):
 
 def ready(steps, lines):
     """What an output has after these lines, whatever follows, and whether it needs more."""
-    stream = model.Stream([model.from_json(line) for line in lines], model.BAD_LINE)
-    for step in steps:
-        stream = model.apply(step, stream)
+    source = model.Stream([model.from_json(line) for line in lines], model.BAD_LINE)
+    stream = model.apply_all(steps, source)
     printed = [model.to_json(record) + "\n" for record in stream.records]
     return printed, stream.failed_on is model.BAD_LINE
 
