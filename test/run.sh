@@ -1,6 +1,7 @@
 #!/bin/sh
 # Tries the built program, $PROGRAM, on what a simulated machine can't show.
 set -eu
+. "$(dirname "$0")/helpers.sh"
 
 # The source never ends, so this only finishes if the limits stop the reading.
 cat > endless.pipe <<'END'
@@ -23,11 +24,7 @@ yes '{}' | timeout 60 "$PROGRAM" run unlimited.pipe --first 2 > out
 printf '%s\n' '# first' '{"n":1}' '{"n":2}' '# later' '{"n":1000}' '{"n":2000}' | diff - out
 
 # Input that can't be read at all is refused, with no output.
-status=0
-"$PROGRAM" run endless.pipe . > out 2> errors || status=$?
-test "$status" = 2
-test ! -s out
-echo "fuse: .: it's a folder" | diff - errors
+expect_error "fuse: .: it's a folder" "$PROGRAM" run endless.pipe .
 
 # But --first 0 doesn't wait for a pipe, even one that has no writer yet.
 mkfifo silent.fifo
