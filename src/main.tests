@@ -2,8 +2,26 @@
 import server/scenarios { CommandResult, run_command }
 import ./scenes { orders, refused, run_on, with_tool }
 
+const readme: [u8] = embed "../README.md"
+const paid: [u8] = embed "../examples/paid.pipe"
 const shop_compiled: [u8] = embed "../test/shop_compiled.txt"
 const shop_compared: [u8] = embed "../test/shop_compared.txt"
+
+test "the example in README.md runs as shown" with scenarios {
+  command = each(
+    "run examples/paid.pipe examples/orders.jsonl",
+    "compile examples/paid.pipe",
+    "compare examples/paid.pipe examples/orders.jsonl",
+  )
+  page = readme.replace("\n    ", "\n")
+  expect page.contains(paid) and page.contains(orders)
+  with_tool(() => {
+    scenarios.write_file("examples/paid.pipe", paid)
+    scenarios.write_file("examples/orders.jsonl", orders)
+    done = run_command(command)
+    expect done.exit_code == 0 and page.contains("$ tmp/fuse {command}\n{done.stdout}\n")
+  })
+}
 
 test "compile prints the loops, and then explains them" with scenarios {
   with_tool(() => {
