@@ -6,7 +6,7 @@ import ./batch { Batch, Listed }
 import ./evaluate
 import ./fuse { Part }
 import ./meaning { Flow, Goal, ended, flow_of, goal_for, held_by, passed_on }
-import ./operator { Copies, Effect, Fault, Operator, Stream }
+import ./operator { Effect, Fault, Operator, Stream }
 import ./pipeline { Pipeline, StreamId }
 import ./sink { Emitted, Lists, Sink }
 import ./value { Record }
